@@ -1,0 +1,2 @@
+# crossundo
+Separate undo histories for many documents, joined by shared steps.
