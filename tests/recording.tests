@@ -1,0 +1,39 @@
+import crossundo { Step }
+import ./helpers { Edits, act, outline }
+
+test "each document has its own steps, newest first" {
+  var history = Edits.new()
+  history.record("type", "a", "x")
+  history.record("paste", "b", "y")
+  action = history.record("cut", "a", "z")
+  expect outline(history.steps("a")) == "cut:a type:a"
+  expect outline(history.steps("b")) == "paste:b"
+  expect history.latest("a") == Step<Text> { action, label: "cut", documents: ["a"] }
+}
+
+test "a document that nothing has touched has no steps" {
+  history = Edits.new()
+  expect history.steps("a").is_empty() and history.latest("a") is none
+}
+
+test "a shared step is in each of its documents" {
+  var history = Edits.new()
+  act(edit history, "type", "a")
+  act(edit history, "rename", "ba")
+  expect outline(history.steps("a")) == "rename:ba type:a"
+  expect outline(history.steps("b")) == "rename:ba"
+}
+
+test "several changes to one document are still one step" {
+  var history = Edits.new()
+  act(edit history, "rename", "abaa")
+  act(edit history, "format", "aa")
+  expect outline(history.steps("a")) == "format:a rename:ab"
+}
+
+test "an action that changed nothing leaves no step" {
+  var history = Edits.new()
+  first = act(edit history, "type", "a")
+  expect act(edit history, "rename", "") != first
+  expect outline(history.steps("a")) == "type:a"
+}
