@@ -5,11 +5,17 @@
 
 pub module
 
+part planning
+
 // Identifies one thing that the user did. Later actions have greater ids, and none is reused.
 pub type ActionId = distinct Int
 
 // Something that's undone as a whole. It's local if it has one document, and otherwise shared.
 pub data Step<Doc: Key + Copy + Owned> { action: ActionId, label: Text, documents: List<Doc> }
+
+// What an undo in `document` would take. The steps are newest first, which is the order to undo
+// them in. So the last is the one that was asked for, and the others stand in its way.
+pub data Plan<Doc: Key + Copy + Owned> { document: Doc, steps: List<Step<Doc>> }
 
 // What one step did to one document. The changes are in the order that they were made.
 type Entry<Change: Owned> { action: ActionId, label: Text, changes: List<Change> }
@@ -75,6 +81,13 @@ pub fn History.steps(self, document: Doc) -> List<Step<Doc>> {
   var steps = List<Step<Doc>>()
   for entry in reverse @stack(document) { steps.push(@step_of(document, entry)) }
   steps
+}
+
+// Works out what it would take to undo a document's latest step, or returns none if it has no
+// steps. The time that this takes depends on the size of the plan, and not of the history.
+pub fn History.plan_undo(self, document: Doc) -> Plan<Doc>? {
+  if @stack(document).is_empty() { return none }
+  Plan { document, steps: @steps_above(@cut_for(document)) }
 }
 
 fn History.stack(self, document: Doc) -> [Entry<Change>] {

@@ -1,4 +1,4 @@
-import crossundo { ActionId, History, Step }
+import crossundo { ActionId, History, Plan, Step }
 
 // In these tests, a change is its step's label, and a document is one letter.
 pub type Edits = History<Text, Text>
@@ -12,3 +12,20 @@ pub fn act(edit history: Edits, label: Str, documents: Str) -> ignorable ActionI
 pub fn outline(steps: [Step<Text>]) -> Text {
   steps.map(step => "{step.label}:{step.documents.join("")}").join(" ")
 }
+
+// Builds a history from steps that are written as `outline` writes them, oldest first.
+pub fn history_of(steps: Str) -> Edits {
+  var history = Edits.new()
+  for step in steps.words() {
+    (label, documents) = step.cut(':')
+    act(edit history, label, documents else panic("a step names its documents"))
+  }
+
+  history
+}
+
+pub fn plan(history: Edits, document: Str) -> Plan<Text> {
+  history.plan_undo(document) else panic("{document} has nothing to undo")
+}
+
+pub fn planned(history: Edits, document: Str) -> Text { outline(plan(history, document).steps) }
