@@ -17,6 +17,18 @@ pub data Step<Doc: Key + Copy + Owned> { action: ActionId, label: Text, document
 // them in. So the last is the one that was asked for, and the others stand in its way.
 pub data Plan<Doc: Key + Copy + Owned> { document: Doc, steps: List<Step<Doc>> }
 
+// Why a plan can't be carried out.
+pub type Refusal =
+  | stale  // The same request would now give another plan, so ask for that one to be approved.
+
+Refusal is Shown {
+  fn text(self) -> Text {
+    match self {
+      :stale => "the history has changed since this undo was planned"
+    }
+  }
+}
+
 // What one step did to one document. The changes are in the order that they were made.
 type Entry<Change: Owned> { action: ActionId, label: Text, changes: List<Change> }
 
@@ -88,6 +100,36 @@ pub fn History.steps(self, document: Doc) -> List<Step<Doc>> {
 pub fn History.plan_undo(self, document: Doc) -> Plan<Doc>? {
   if @stack(document).is_empty() { return none }
   Plan { document, steps: @steps_above(@cut_for(document)) }
+}
+
+// Says why `undo` would refuse this plan now, or returns none if it wouldn't.
+pub fn History.refusal(self, plan: Plan<Doc>) -> Refusal? {
+  // Planning again costs no more than the undo, and lets a plan outlive edits that don't affect it.
+  if @plan_undo(plan.document) != plan { return :stale }
+  none
+}
+
+// Takes an approved plan's steps out of the history, and returns their changes for you to revert.
+// Each document's changes are newest first. If the plan is refused, nothing changes.
+pub fn History.undo(edit self, plan: Plan<Doc>) -> Map<Doc, List<Change>> fails Refusal {
+  if @refusal(plan) is some(refusal) { fail refusal }
+
+  cut = @cut_for(plan.document)
+  var undone = Map<Doc, List<Change>>()
+  for document, kept in cut {
+    entries = @stacks[document].split_off(kept)
+    for entry in entries { @links.swap_remove(entry.action) }
+    undone[document] = newest_first(entries)
+  }
+
+  undone
+}
+
+fn newest_first<Change: Owned>(take entries: List<Entry<Change>>) -> List<Change> {
+  var changes = List<Change>()
+  for entry in take entries { changes.append(take entry.changes) }
+  changes.reverse()
+  changes
 }
 
 fn History.stack(self, document: Doc) -> [Entry<Change>] {

@@ -29,3 +29,13 @@ pub fn plan(history: Edits, document: Str) -> Plan<Text> {
 }
 
 pub fn planned(history: Edits, document: Str) -> Text { outline(plan(history, document).steps) }
+
+// Writes what an undo handed back as "a=rename b=type,rename".
+pub fn reverted(undone: Map<Text, List<Text>>) -> Text {
+  undone.map((document, changes) => "{document}={changes.join(",")}").sorted().join(" ")
+}
+
+// Approves whatever is planned.
+pub fn undo_in(edit history: Edits, document: Str) -> Text {
+  reverted(history.undo(plan(history, document)))
+}
