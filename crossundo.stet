@@ -29,6 +29,13 @@ Refusal is Shown {
   }
 }
 
+// The action has no shared step. It was local, or it has already been split or undone.
+pub data NotShared { action: ActionId }
+
+NotShared is Shown {
+  fn text(self) -> Text { "action {Int(@action)} has no shared step to split" }
+}
+
 // What one step did to one document. The changes are in the order that they were made.
 type Entry<Change: Owned> { action: ActionId, label: Text, changes: List<Change> }
 
@@ -123,6 +130,12 @@ pub fn History.undo(edit self, plan: Plan<Doc>) -> Map<Doc, List<Change>> fails 
   }
 
   undone
+}
+
+// Turns a shared step into one local step in each of its documents, for good. Each keeps the step's
+// action, label and place in its document's history.
+pub fn History.split(edit self, action: ActionId) fails NotShared {
+  if @links.swap_remove(action) is none { fail NotShared { action } }
 }
 
 fn newest_first<Change: Owned>(take entries: List<Entry<Change>>) -> List<Change> {
