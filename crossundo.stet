@@ -18,13 +18,15 @@ pub data Step<Doc: Key + Copy + Owned> { action: ActionId, label: Text, document
 pub data Plan<Doc: Key + Copy + Owned> { document: Doc, steps: List<Step<Doc>> }
 
 // Why a plan can't be carried out.
-pub type Refusal =
+pub type Refusal<Doc: Key + Copy + Owned> =
   | stale  // The same request would now give another plan, so ask for that one to be approved.
+  | closed(List<Doc>)  // Reopen these documents, or split the steps that lead to them.
 
-Refusal is Shown {
+Refusal<Doc: Key + Copy + Owned> is Shown {
   fn text(self) -> Text {
     match self {
       :stale => "the history has changed since this undo was planned"
+      :closed(_) => "this undo would change a document that's closed"
     }
   }
 }
@@ -46,11 +48,12 @@ type Link<Doc: Key + Copy + Owned> { positions: Map<Doc, Size> }
 pub type History<Doc: Key + Copy + Owned, Change: Owned> {
   stacks: Map<Doc, List<Entry<Change>>>,  // Each has its oldest entry first.
   links: Map<ActionId, Link<Doc>>,        // An entry whose action has no link is a local step.
+  closed: Set<Doc>,
   next_action: ActionId,
 }
 
 pub fn History.new() -> History<Doc, Change> {
-  History { stacks: Map(), links: Map(), next_action: ActionId(1) }
+  History { stacks: Map(), links: Map(), closed: Set(), next_action: ActionId(1) }
 }
 
 // Records a step that changed one document.
@@ -110,15 +113,23 @@ pub fn History.plan_undo(self, document: Doc) -> Plan<Doc>? {
 }
 
 // Says why `undo` would refuse this plan now, or returns none if it wouldn't.
-pub fn History.refusal(self, plan: Plan<Doc>) -> Refusal? {
+pub fn History.refusal(self, plan: Plan<Doc>) -> Refusal<Doc>? {
   // Planning again costs no more than the undo, and lets a plan outlive edits that don't affect it.
   if @plan_undo(plan.document) != plan { return :stale }
-  none
+
+  var closed = Set<Doc>()
+  for step in plan.steps {
+    for document in step.documents {
+      if @is_closed(document) { closed.add(document) }
+    }
+  }
+
+  if closed.is_empty() { none } else { :closed(closed.keys()) }
 }
 
 // Takes an approved plan's steps out of the history, and returns their changes for you to revert.
 // Each document's changes are newest first. If the plan is refused, nothing changes.
-pub fn History.undo(edit self, plan: Plan<Doc>) -> Map<Doc, List<Change>> fails Refusal {
+pub fn History.undo(edit self, plan: Plan<Doc>) -> Map<Doc, List<Change>> fails Refusal<Doc> {
   if @refusal(plan) is some(refusal) { fail refusal }
 
   cut = @cut_for(plan.document)
@@ -137,6 +148,15 @@ pub fn History.undo(edit self, plan: Plan<Doc>) -> Map<Doc, List<Change>> fails 
 pub fn History.split(edit self, action: ActionId) fails NotShared {
   if @links.swap_remove(action) is none { fail NotShared { action } }
 }
+
+// Holds back any undo that would change this document, until it's reopened. It keeps its history,
+// and steps can still be recorded in it, since a rename may well change a file that isn't open.
+pub fn History.close(edit self, document: Doc) { @closed.add(document) }
+
+pub fn History.reopen(edit self, document: Doc) { @closed.swap_remove(document) }
+
+// A document is open unless it has been closed.
+pub fn History.is_closed(self, document: Doc) -> Bool { @closed.has(document) }
 
 fn newest_first<Change: Owned>(take entries: List<Entry<Change>>) -> List<Change> {
   var changes = List<Change>()
