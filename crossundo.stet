@@ -10,8 +10,13 @@ part planning
 // Identifies one thing that the user did. Later actions have greater ids, and none is reused.
 pub type ActionId = distinct Int
 
-// Something that's undone as a whole. It's local if it has one document, and otherwise shared.
-pub data Step<Doc: Key + Copy + Owned> { action: ActionId, label: Text, documents: List<Doc> }
+// Something that's undone as a whole. It's shared if it touched several documents.
+pub data Step<Doc: Key + Copy + Owned> {
+  action: ActionId,
+  label: Text,
+  documents: List<Doc>,
+  forgotten: List<Doc> = [],  // It touched these too, but can no longer be undone in them.
+}
 
 // What an undo in `document` would take. The steps are newest first, which is the order to undo
 // them in. So the last is the one that was asked for, and the others stand in its way.
@@ -20,12 +25,14 @@ pub data Plan<Doc: Key + Copy + Owned> { document: Doc, steps: List<Step<Doc>> }
 // Why a plan can't be carried out.
 pub type Refusal<Doc: Key + Copy + Owned> =
   | stale  // The same request would now give another plan, so ask for that one to be approved.
+  | must_split(List<ActionId>)  // These steps are shared with a document that was forgotten.
   | closed(List<Doc>)  // Reopen these documents, or split the steps that lead to them.
 
 Refusal<Doc: Key + Copy + Owned> is Shown {
   fn text(self) -> Text {
     match self {
       :stale => "the history has changed since this undo was planned"
+      :must_split(_) => "this undo has a step that's shared with a forgotten document"
       :closed(_) => "this undo would change a document that's closed"
     }
   }
@@ -43,7 +50,7 @@ type Entry<Change: Owned> { action: ActionId, label: Text, changes: List<Change>
 
 // Ties a shared step's entries together, by saying where it is in each document's stack. A stack
 // only changes at its end, so an entry never moves.
-type Link<Doc: Key + Copy + Owned> { positions: Map<Doc, Size> }
+type Link<Doc: Key + Copy + Owned> { positions: Map<Doc, Size>, forgotten: List<Doc> = [] }
 
 pub type History<Doc: Key + Copy + Owned, Change: Owned> {
   stacks: Map<Doc, List<Entry<Change>>>,  // Each has its oldest entry first.
@@ -117,6 +124,10 @@ pub fn History.refusal(self, plan: Plan<Doc>) -> Refusal<Doc>? {
   // Planning again costs no more than the undo, and lets a plan outlive edits that don't affect it.
   if @plan_undo(plan.document) != plan { return :stale }
 
+  // This comes first, since the splits may leave fewer documents to reopen.
+  incomplete = plan.steps.filter(step => not step.forgotten.is_empty())
+  if not incomplete.is_empty() { return :must_split(incomplete.map(step => step.action)) }
+
   var closed = Set<Doc>()
   for step in plan.steps {
     for document in step.documents {
@@ -158,6 +169,20 @@ pub fn History.reopen(edit self, document: Doc) { @closed.swap_remove(document) 
 // A document is open unless it has been closed.
 pub fn History.is_closed(self, document: Doc) -> Bool { @closed.has(document) }
 
+// Drops all that's known of a document, including that it's closed. Call it when a document is gone
+// for good, or has changed in a way that wasn't recorded. The steps that it shared can no longer be
+// undone everywhere, so the other documents can only get past them by `split`.
+pub fn History.forget(edit self, document: Doc) {
+  @closed.swap_remove(document)
+  stack = @stacks.swap_remove(document) else return
+  for entry in stack {
+    edit link = @links.get(entry.action) else continue
+    link.positions.swap_remove(document)
+    link.forgotten.push(document)
+    if link.positions.is_empty() { @links.swap_remove(entry.action) }
+  }
+}
+
 fn newest_first<Change: Owned>(take entries: List<Entry<Change>>) -> List<Change> {
   var changes = List<Change>()
   for entry in take entries { changes.append(take entry.changes) }
@@ -172,11 +197,7 @@ fn History.stack(self, document: Doc) -> [Entry<Change>] {
 }
 
 fn History.step_of(self, document: Doc, entry: Entry<Change>) -> Step<Doc> {
-  documents: List<Doc> = if @links.get(entry.action) is some(link) {
-    link.positions.keys()
-  } else {
-    [document]
-  }
-
-  Step { action: entry.action, label: entry.label, documents }
+  action = entry.action
+  link = @links.get(action) else return Step { action, label: entry.label, documents: [document] }
+  Step { action, label: entry.label, documents: link.positions.keys(), forgotten: link.forgotten }
 }

@@ -1,0 +1,11 @@
+// The tests that need to see inside a History. Those in tests/ only use what a caller can.
+
+test "nothing is kept once every document is forgotten" {
+  var history = History<Int, Int>.new()
+  history.record_shared("rename", [(1, 0), (2, 0), (3, 0)])
+  history.record_shared("move", [(2, 0), (3, 0)])
+  _ = history.undo(try history.plan_undo(3))
+  history.close(2)
+  for document in 0..=3 { history.forget(document) }
+  expect history.stacks.is_empty() and history.links.is_empty() and history.closed.is_empty()
+}
