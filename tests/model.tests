@@ -1,0 +1,221 @@
+// Compares the package with a slow model that's written from SPEC.md and NOTES.md. The model keeps
+// one list of all the steps, and finds a plan by applying the rule until it adds nothing.
+import crossundo { ActionId, History, Plan, Refusal, Step }
+import random
+
+// There are few documents, so that steps often overlap.
+const document_count = 5
+
+type Doc = Int where 0 <= it < document_count
+
+// Each change is a number that's only used once.
+data ModelStep { action: ActionId, changes: List<(Int, Int)>, forgotten: List<Int> = [] }
+
+fn ModelStep.documents(self) -> List<Int> { Set.of(@changes.map(change => change.0)).keys() }
+
+fn ModelStep.touches(self, document: Int) -> Bool { @documents().has(document) }
+
+fn ModelStep.summary(self) -> Summary { (@action, @documents().sorted(), @forgotten.sorted()) }
+
+// A step's action, documents and forgotten documents.
+type Summary = (ActionId, List<Int>, List<Int>)
+
+fn summaries(steps: [Step<Int>]) -> List<Summary> {
+  expect steps.map(step => Int(step.action)).reversed().is_sorted()
+  steps.map(step => (step.action, step.documents.sorted(), step.forgotten.sorted()))
+}
+
+data Model { steps: List<ModelStep> = [], closed: Set<Int> = Set() }
+
+// Returns the steps to undo, oldest first.
+fn Model.plan(self, document: Int) -> List<ModelStep> {
+  requested = @steps.find_last_where(step => step.touches(document)) else return []
+  var chosen: List<Int> = [requested]
+  while @find_obstacle(chosen) is some(obstacle) { chosen.push(obstacle) }
+  chosen.sorted().map(at => @steps[at])
+}
+
+// Finds a step that isn't chosen, and that came after a chosen one in a document that they share.
+fn Model.find_obstacle(self, chosen: [Int]) -> Int? {
+  for earlier in chosen {
+    for later in earlier + 1..@steps.size {
+      overlaps = @steps[earlier].documents().any(document => @steps[later].touches(document))
+      if overlaps and not chosen.has(later) { return later }
+    }
+  }
+
+  none
+}
+
+// Returns whether the action had a shared step.
+fn Model.split(edit self, action: ActionId) -> Bool {
+  at = @steps.find_where(step => step.action == action) else return false
+  if @steps[at].documents().size + @steps[at].forgotten.size == 1 { return false }
+  whole = @steps.remove(at)
+  for document in whole.documents() {
+    changes = whole.changes.filter(change => change.0 == document)
+    @steps.insert(at, ModelStep { action, changes })
+  }
+
+  true
+}
+
+fn Model.forget(edit self, document: Int) {
+  @closed.swap_remove(document)
+  for edit step in @steps {
+    if step.touches(document) { step.forgotten.push(document) }
+    step.changes.retain(change => change.0 != document)
+  }
+
+  @steps.retain(step => not step.changes.is_empty())
+}
+
+// A plan that's waiting for approval, and what the model planned at the time.
+data Proposal { plan: Plan<Int>, steps: List<ModelStep> }
+
+// A u8 picks one of the actions or proposals so far.
+type Call =
+  | record(Doc)
+  | record_shared(List<Doc>)
+  | propose(Doc)
+  | approve(u8)
+  | undo(Doc)
+  | split(u8)
+  | close(Doc)
+  | reopen(Doc)
+  | forget(Doc)
+
+type Session {
+  history: History<Int, Int> = History.new(),
+  model: Model = Model {},
+  actions: List<ActionId> = [],
+  proposals: List<Proposal> = [],
+  change_count: Int = 0,
+}
+
+fn Session.run(edit self, call: Call) {
+  match call {
+    :record(document) => {
+      change = @new_change()
+      @note_action(@history.record("local", document, change), [(document, change)])
+    }
+    :record_shared(documents) => {
+      changes = documents.map(document => (Int(document), @new_change()))
+      @note_action(@history.record_shared("shared", changes), changes)
+    }
+    :propose(document) => if @propose(document) is some(proposal) { @proposals.push(proposal) }
+    :approve(pick) => if recent(@proposals, pick) is some(proposal) { @approve(proposal) }
+    :undo(document) => if @propose(document) is some(proposal) { @approve(proposal) }
+    :split(pick) => if recent(@actions, pick) is some(action) {
+      if @model.split(action) {
+        @history.split(action)
+      } else {
+        expect @history.split(action) fails _
+      }
+    }
+    :close(document) => {
+      @history.close(document)
+      @model.closed.add(document)
+    }
+    :reopen(document) => {
+      @history.reopen(document)
+      @model.closed.swap_remove(document)
+    }
+    :forget(document) => {
+      @history.forget(document)
+      @model.forget(document)
+    }
+  }
+
+  for document in 0..document_count {
+    expected = @model.steps.filter(step => step.touches(document)).reversed()
+    steps = @history.steps(document)
+    expect summaries(steps) == expected.map(step => step.summary())
+    expect @history.latest(document) == steps.first()
+    expect @history.is_closed(document) == @model.closed.has(document)
+  }
+}
+
+fn recent<T: Copy>(items: [T], pick: u8) -> T? {
+  if items.is_empty() { none } else { items[items.size - 1 - Int(pick) % items.size] }
+}
+
+fn Session.new_change(edit self) -> Int {
+  @change_count += 1
+  @change_count
+}
+
+fn Session.note_action(edit self, action: ActionId, take changes: List<(Int, Int)>) {
+  expect not @actions.has(action)
+  @actions.push(action)
+  if not changes.is_empty() { @model.steps.push(ModelStep { action, changes }) }
+}
+
+fn Session.propose(self, document: Int) -> Proposal? {
+  steps = @model.plan(document)
+  found = @history.plan_undo(document)
+  expect (found is none) == steps.is_empty()
+  plan = try found
+  expect summaries(plan.steps).sorted() == steps.map(step => step.summary()).sorted()
+  expect summaries(plan.steps).last() == steps[0].summary()
+  Proposal { plan, steps }
+}
+
+fn Model.refusal(self, proposal: Proposal) -> Refusal<Int>? {
+  steps = proposal.steps
+  if Set.of(@plan(proposal.plan.document)) != Set.of(steps) { return :stale }
+  incomplete = steps.filter(step => step.forgotten.size > 0).map(step => step.action)
+  if incomplete.size > 0 { return :must_split(incomplete.reversed()) }
+  closed = @closed.keys().filter(document => steps.any(step => step.touches(document)))
+  if closed.size > 0 { :closed(closed.sorted()) } else { none }
+}
+
+fn Session.approve(edit self, proposal: Proposal) {
+  refusal = @history.refusal(proposal.plan)
+  sorted: Refusal<Int>? = if refusal is some(:closed(documents)) {
+    :closed(documents.sorted())
+  } else {
+    refusal
+  }
+
+  expect sorted == @model.refusal(proposal)
+
+  undone = @history.undo(proposal.plan) catch failure {
+    expect refusal == failure
+    return
+  }
+
+  var expected = Map<Int, List<Int>>()
+  for step in reverse proposal.steps {
+    for (document, change) in reverse step.changes {
+      expected.get_or_insert(document, []).push(change)
+    }
+  }
+
+  expect refusal is none and undone == expected
+  @model.steps.retain(step => not proposal.steps.has(step))
+}
+
+test "it agrees with the model on any calls" (calls: List<Call>) {
+  var session = Session {}
+  for call in calls { session.run(call) }
+}
+
+// Generated lists are short, and forget too often for a long chain of shared steps to build up.
+test "it agrees with the model in long sessions that mostly record" {
+  var rng = random.new(each(0..40)), session = Session {}
+  for _ in 0..150 {
+    document = Doc(rng.below(document_count))
+    session.run(match rng.below(40) {
+      0..=7 => :record(document)
+      8..=19 => :record_shared([document, Doc(rng.below(document_count))])
+      20..=22 => :propose(document)
+      23..=25 => :approve(u8(rng.below(3)))
+      26..=29 => :undo(document)
+      30..=33 => :split(u8(rng.below(10)))
+      34 => :close(document)
+      35..=38 => :reopen(document)
+      else => :forget(document)
+    })
+  }
+}
