@@ -5,7 +5,7 @@
 
 pub module
 
-part planning
+part planning, rules
 
 // Identifies one thing that the user did. Later actions have greater ids, and none is reused.
 pub type ActionId = distinct Int
@@ -58,6 +58,10 @@ pub type History<Doc: Key + Copy + Owned, Change: Owned> {
   closed: Set<Doc>,
   next_action: ActionId,
 }
+  claim is_in_order(@stacks, @next_action)
+  claim every action, _ in @links { action < @next_action }
+  claim links_find_entries(@links, @stacks)
+  claim links_miss_nothing(@links, @stacks)
 
 pub fn History.new() -> History<Doc, Change> {
   History { stacks: Map(), links: Map(), closed: Set(), next_action: ActionId(1) }
@@ -87,6 +91,20 @@ pub fn History.record_shared(
   @next_action = ActionId(Int(action) + 1)
   var positions = Map<Doc, Size>()
   for (document, change) in take changes {
+    invariant is_in_order(@stacks, @next_action)
+    invariant links_find_entries(@links, @stacks) and links_miss_nothing(@links, @stacks)
+    invariant every other, at in positions {
+      @stacks.get(other) is some(entries)
+        and at == entries.size - 1
+        and entries[at].action == action
+    }
+
+    invariant every other, entries in @stacks {
+      every at, entry in entries {
+        if entry.action == action { positions.get(other) == at }
+      }
+    }
+
     edit stack = @stacks.get_or_insert(document, [])
     if positions.get(document) is some(position) {
       stack[position].changes.push(change)
@@ -146,8 +164,26 @@ pub fn History.undo(edit self, plan: Plan<Doc>) -> Map<Doc, List<Change>> fails 
   cut = @cut_for(plan.document)
   var undone = Map<Doc, List<Change>>()
   for document, kept in cut {
+    invariant every other: Doc {
+      identical(
+        stack_in(@stacks, other),
+        if cut.has(other) and not _rest.has(other) {
+          (old self).stack(other)[..cut[other]]
+        } else {
+          (old self).stack(other)
+        },
+      )
+    }
+
+    invariant every action, link in @links { identical((old @links).get(action), some(link)) }
+    invariant every action, link in old @links {
+      every other, at in link.positions {
+        if @links.has(action) { at < stack_in(@stacks, other).size } else { undoes(cut, other, at) }
+      }
+    }
+
     entries = @stacks[document].split_off(kept)
-    for entry in entries { @links.swap_remove(entry.action) }
+    unlink(edit @links, entries)
     undone[document] = newest_first(entries)
   }
 
@@ -175,12 +211,35 @@ pub fn History.is_closed(self, document: Doc) -> Bool { @closed.has(document) }
 pub fn History.forget(edit self, document: Doc) {
   @closed.swap_remove(document)
   stack = @stacks.swap_remove(document) else return
-  for entry in stack {
+  for done, entry in stack {
+    invariant every action, link in @links {
+      (old @links).get(action) is some(was)
+        and (every other: Doc {
+          other == document or link.positions.get(other) == was.positions.get(other)
+        })
+        and (if link.positions.get(document) is some(at) {
+          at >= done and was.positions.get(document) == at
+        })
+    }
+
     edit link = @links.get(entry.action) else continue
     link.positions.swap_remove(document)
     link.forgotten.push(document)
     if link.positions.is_empty() { @links.swap_remove(entry.action) }
   }
+}
+
+fn unlink<Doc: Key + Copy + Owned, Change: Owned>(
+  edit links: Map<ActionId, Link<Doc>>,
+  entries: [Entry<Change>],
+) {
+  claim every action, link in links { identical((old links).get(action), some(link)) }
+  claim every entry in entries { not links.has(entry.action) }
+  claim every action, _ in old links {
+    links.has(action) or any entry in entries { entry.action == action }
+  }
+
+  for entry in entries { links.swap_remove(entry.action) }
 }
 
 fn newest_first<Change: Owned>(take entries: List<Entry<Change>>) -> List<Change> {

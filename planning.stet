@@ -8,26 +8,72 @@ part of crossundo
 // Returns the highest cut that undoes this document's latest step and leaves no shared step half
 // undone. It starts just below that step, and goes lower only where a shared step needs it to.
 fn History.cut_for(self, document: Doc) -> Map<Doc, Size> {
-  require not @stack(document).is_empty()
+  proved require not @stack(document).is_empty()
+  claim @is_inside(result)
+  claim @can_undo(document, result)
+  claim @is_forced(document, result)
 
   var cut = Map<Doc, Size>(), followed = Set<ActionId>()
   var pending: List<(Doc, Size)> = [(document, @stack(document).size - 1)]
   while pending.pop() is some((reached, position)) {
+    invariant @is_inside(cut)
+    invariant every place in pending { place.1 < @stack(place.0).size }
+    invariant @is_forced(document, cut)
+    invariant every place in pending { @is_forced_at(document, place.0, place.1) }
+    invariant is_covered(cut, pending, document, @stack(document).size - 1)
+    invariant every action, link in @links {
+      if followed.has(action) {
+        every other, at in link.positions { is_covered(cut, pending, other, at) }
+      }
+    }
+
+    invariant every action, link in @links {
+      every other, at in link.positions {
+        if undoes(cut, other, at) { followed.has(action) }
+      }
+    }
+
     stack = @stack(reached)
     kept = cut.get(reached) else stack.size
     if position >= kept { continue }
     cut[reached] = position
+    spec pending_before = pending
+    spec followed_before = followed
     for at in position..kept {
+      invariant every place in pending_before { pending.has(place) }
+      invariant every place in pending { place.1 < @stack(place.0).size }
+      invariant every place in pending { @is_forced_at(document, place.0, place.1) }
+      invariant every action, link in @links {
+        if followed.has(action) {
+          every other, other_at in link.positions { is_covered(cut, pending, other, other_at) }
+        }
+      }
+
+      invariant every action in followed_before { followed.has(action) }
+      invariant every seen in position..at {
+        if @links.has(stack[seen].action) { followed.has(stack[seen].action) }
+      }
+
       action = stack[at].action
 
       // Following each link only once keeps a step with n documents from costing n * n.
       if @links.get(action) is some(link) and followed.add(action) {
-        for other, other_position in link.positions { pending.push((other, other_position)) }
+        add_places(edit pending, link)
       }
     }
   }
 
   cut
+}
+
+fn add_places<Doc: Key + Copy + Owned>(edit pending: List<(Doc, Size)>, link: Link<Doc>) {
+  claim every place in old pending { pending.has(place) }
+  claim every document, position in link.positions { pending.has((document, position)) }
+  claim every place in pending {
+    (old pending).has(place) or link.positions.get(place.0) == place.1
+  }
+
+  for document, position in link.positions { pending.push((document, position)) }
 }
 
 // Returns the steps that a cut undoes, newest first.
@@ -43,4 +89,14 @@ fn History.steps_above(self, cut: Map<Doc, Size>) -> List<Step<Doc>> {
 
   steps.sort_by_int(step => -Int(step.action))
   steps
+}
+
+// The search has either cut below this entry, or has it on its list.
+spec fn is_covered<Doc: Key + Copy + Owned>(
+  cut: Map<Doc, Size>,
+  pending: [(Doc, Size)],
+  document: Doc,
+  position: Size,
+) -> Bool {
+  undoes(cut, document, position) or pending.has((document, position))
 }

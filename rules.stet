@@ -1,0 +1,84 @@
+// The terms that the claims are written in. None of this is compiled.
+
+part of crossundo
+
+// Each stack is in the order that its steps were recorded in.
+spec fn is_in_order<Doc: Key + Copy + Owned, Change: Owned>(
+  stacks: Map<Doc, List<Entry<Change>>>,
+  next_action: ActionId,
+) -> Bool {
+  every _, stack in stacks {
+    every later, entry in stack {
+      entry.action < next_action
+        and every earlier in 0..later { stack[earlier].action < entry.action }
+    }
+  }
+}
+
+// Each position in a link has an entry of that link's step.
+spec fn links_find_entries<Doc: Key + Copy + Owned, Change: Owned>(
+  links: Map<ActionId, Link<Doc>>,
+  stacks: Map<Doc, List<Entry<Change>>>,
+) -> Bool {
+  every action, link in links {
+    every document, at in link.positions {
+      stacks.get(document) is some(stack) and at < stack.size and stack[at].action == action
+    }
+  }
+}
+
+// Each entry of a shared step is in that step's link.
+spec fn links_miss_nothing<Doc: Key + Copy + Owned, Change: Owned>(
+  links: Map<ActionId, Link<Doc>>,
+  stacks: Map<Doc, List<Entry<Change>>>,
+) -> Bool {
+  every document, stack in stacks {
+    every at, entry in stack {
+      if links.get(entry.action) is some(link) { link.positions.get(document) == at }
+    }
+  }
+}
+
+// Whether a cut undoes the entry at this position.
+spec fn undoes<Doc: Key + Copy + Owned>(cut: Map<Doc, Size>, document: Doc, at: Int) -> Bool {
+  cut.get(document) is some(kept) and kept <= at
+}
+
+// The cut undoes something in each document that it names.
+spec fn History.is_inside(self, cut: Map<Doc, Size>) -> Bool {
+  every document, kept in cut { kept < @stack(document).size }
+}
+
+// The cut undoes each shared step in all of its documents or in none.
+spec fn History.is_whole(self, cut: Map<Doc, Size>) -> Bool {
+  every _, link in @links {
+    every one, one_at in link.positions {
+      every other, other_at in link.positions {
+        undoes(cut, one, one_at) == undoes(cut, other, other_at)
+      }
+    }
+  }
+}
+
+// The cut is a legal way to undo this document's latest step.
+spec fn History.can_undo(self, requested: Doc, cut: Map<Doc, Size>) -> Bool {
+  undoes(cut, requested, @stack(requested).size - 1) and @is_whole(cut)
+}
+
+// There's no legal way to undo the request that keeps this entry.
+spec fn History.is_forced_at(self, requested: Doc, document: Doc, at: Int) -> Bool {
+  every cut: Map<Doc, Size> {
+    if @can_undo(requested, cut) { undoes(cut, document, at) }
+  }
+}
+
+spec fn History.is_forced(self, requested: Doc, cut: Map<Doc, Size>) -> Bool {
+  every document, kept in cut { @is_forced_at(requested, document, kept) }
+}
+
+spec fn stack_in<Doc: Key + Copy + Owned, Change: Owned>(
+  stacks: Map<Doc, List<Entry<Change>>>,
+  document: Doc,
+) -> [Entry<Change>] {
+  if stacks.get(document) is some(stack) { stack } else { [] }
+}
