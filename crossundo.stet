@@ -133,6 +133,11 @@ pub fn History.steps(self, document: Doc) -> List<Step<Doc>> {
 // Works out what it would take to undo a document's latest step, or returns none if it has no
 // steps. The time that this takes depends on the size of the plan, and not of the history.
 pub fn History.plan_undo(self, document: Doc) -> Plan<Doc>? {
+  claim (result is none) == @stack(document).is_empty()
+  claim if result is some(plan) {
+    plan.document == document and @is_plan_for(document, plan.steps)
+  }
+
   if @stack(document).is_empty() { return none }
   Plan { document, steps: @steps_above(@cut_for(document)) }
 }
@@ -256,6 +261,8 @@ fn History.stack(self, document: Doc) -> [Entry<Change>] {
 }
 
 fn History.step_of(self, document: Doc, entry: Entry<Change>) -> Step<Doc> {
+  claim @describes(result, document, entry)
+
   action = entry.action
   link = @links.get(action) else return Step { action, label: entry.label, documents: [document] }
   Step { action, label: entry.label, documents: link.positions.keys(), forgotten: link.forgotten }

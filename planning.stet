@@ -78,16 +78,34 @@ fn add_places<Doc: Key + Copy + Owned>(edit pending: List<(Doc, Size)>, link: Li
 
 // Returns the steps that a cut undoes, newest first.
 fn History.steps_above(self, cut: Map<Doc, Size>) -> List<Step<Doc>> {
+  proved require @is_inside(cut)
+  claim every document, kept in cut { @lists_range(result, document, kept, @stack(document).size) }
+  claim every step in result { @is_above(cut, step) }
+  claim is_newest_first(result)
+
   var steps = List<Step<Doc>>(), listed = Set<ActionId>()
   for document, kept in cut {
-    for entry in @stack(document)[kept..] {
+    invariant every step in steps { @is_above(cut, step) }
+    invariant every action in listed { @links.has(action) and @lists_shared(steps, action) }
+    invariant every other, from in cut {
+      _rest.has(other) or @lists_range(steps, other, from, @stack(other).size)
+    }
+
+    spec before = steps
+    for at in kept..@stack(document).size {
+      invariant every step in steps { @is_above(cut, step) }
+      invariant every action in listed { @links.has(action) and @lists_shared(steps, action) }
+      invariant before.is_prefix_of(steps)
+      invariant @lists_range(steps, document, kept, at)
+
+      entry = @stack(document)[at]
       if not @links.has(entry.action) or listed.add(entry.action) {
         steps.push(@step_of(document, entry))
       }
     }
   }
 
-  steps.sort_by_int(step => -Int(step.action))
+  steps.sort_with((one, other) => one.action > other.action)
   steps
 }
 

@@ -82,3 +82,59 @@ spec fn stack_in<Doc: Key + Copy + Owned, Change: Owned>(
 ) -> [Entry<Change>] {
   if stacks.get(document) is some(stack) { stack } else { [] }
 }
+
+// The step is the one that this entry belongs to, with all of its documents and no others.
+spec fn History.describes(self, step: Step<Doc>, document: Doc, entry: Entry<Change>) -> Bool {
+  step.action == entry.action
+    and if @links.get(entry.action) is some(link) {
+      step.documents == link.positions.keys() and step.forgotten == link.forgotten
+    } else {
+      step.documents == [document] and step.forgotten.is_empty()
+    }
+}
+
+spec fn History.lists(self, steps: [Step<Doc>], document: Doc, at: Int) -> Bool {
+  0 <= at < @stack(document).size
+    and any step in steps { @describes(step, document, @stack(document)[at]) }
+}
+
+spec fn History.lists_range(self, steps: [Step<Doc>], document: Doc, start: Int, end: Int) -> Bool {
+  every at in start..end { @lists(steps, document, at) }
+}
+
+spec fn History.lists_shared(self, steps: [Step<Doc>], action: ActionId) -> Bool {
+  @links.get(action) is some(link) and any step in steps {
+    step.action == action
+      and step.documents == link.positions.keys()
+      and step.forgotten == link.forgotten
+  }
+}
+
+spec fn History.is_above(self, cut: Map<Doc, Size>, step: Step<Doc>) -> Bool {
+  any document, kept in cut {
+    any at in kept..@stack(document).size { @describes(step, document, @stack(document)[at]) }
+  }
+}
+
+spec fn is_newest_first<Doc: Key + Copy + Owned>(steps: [Step<Doc>]) -> Bool {
+  every at in 1..steps.size { steps[at - 1].action >= steps[at].action }
+}
+
+spec fn History.is_forced_step(self, requested: Doc, step: Step<Doc>) -> Bool {
+  any document, stack in @stacks {
+    any at, entry in stack {
+      @describes(step, document, entry) and @is_forced_at(requested, document, at)
+    }
+  }
+}
+
+// These are the steps that the request forces, all of them and no others.
+spec fn History.is_plan_for(self, requested: Doc, steps: [Step<Doc>]) -> Bool {
+  is_newest_first(steps)
+    and (every step in steps { @is_forced_step(requested, step) })
+    and every document, stack in @stacks {
+      every at in 0..stack.size {
+        if @is_forced_at(requested, document, at) { @lists(steps, document, at) }
+      }
+    }
+}
