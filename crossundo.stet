@@ -5,7 +5,7 @@
 
 pub module
 
-part planning, rules
+part planning, removing, rules, proofs/plans
 
 // Identifies one thing that the user did. Later actions have greater ids, and none is reused.
 pub type ActionId = distinct Int
@@ -62,6 +62,7 @@ pub type History<Doc: Key + Copy + Owned, Change: Owned> {
   claim every action, _ in @links { action < @next_action }
   claim links_find_entries(@links, @stacks)
   claim links_miss_nothing(@links, @stacks)
+  claim every _, link in @links { not link.positions.is_empty() }
 
 pub fn History.new() -> History<Doc, Change> {
   History { stacks: Map(), links: Map(), closed: Set(), next_action: ActionId(1) }
@@ -144,6 +145,11 @@ pub fn History.plan_undo(self, document: Doc) -> Plan<Doc>? {
 
 // Says why `undo` would refuse this plan now, or returns none if it wouldn't.
 pub fn History.refusal(self, plan: Plan<Doc>) -> Refusal<Doc>? {
+  claim (result is none) == (@plan_undo(plan.document) == plan and @is_unblocked(plan.steps))
+  claim if result is none {
+    not @stack(plan.document).is_empty() and @is_plan_for(plan.document, plan.steps)
+  }
+
   // Planning again costs no more than the undo, and lets a plan outlive edits that don't affect it.
   if @plan_undo(plan.document) != plan { return :stale }
 
@@ -164,35 +170,47 @@ pub fn History.refusal(self, plan: Plan<Doc>) -> Refusal<Doc>? {
 // Takes an approved plan's steps out of the history, and returns their changes for you to revert.
 // Each document's changes are newest first. If the plan is refused, nothing changes.
 pub fn History.undo(edit self, plan: Plan<Doc>) -> Map<Doc, List<Change>> fails Refusal<Doc> {
+  spec before = old self
+
+  claim fails == (before.refusal(plan) is not none)
+  claim if fails { identical(self, before) }
+  claim identical(@closed, before.closed) and @next_action == before.next_action
+
+  // The entries that go are exactly those of the approved steps.
+  claim if succeeds {
+    every document, stack in before.stacks {
+      every at in 0..stack.size {
+        (at >= @stack(document).size) == before.lists(plan.steps, document, at)
+      }
+    }
+  }
+
+  // Each document loses entries only from its end, and gets their changes back in reverse order.
+  claim if succeeds {
+    every document: Doc {
+      is_rolled_back(before.stack(document), @stack(document), list_at(result, document))
+    }
+  }
+
+  // A shared step is either still shared by all its documents, or undone in every one that it
+  // touched.
+  claim every action, link in before.links {
+    identical(@links.get(action), some(link))
+      or (link.forgotten.is_empty()
+        and every document, at in link.positions { at >= @stack(document).size })
+  }
+
+  claim every action, _ in @links { before.links.has(action) }
+
+  // A closed document is left alone.
+  claim every document in @closed { identical(@stack(document), before.stack(document)) }
+
   if @refusal(plan) is some(refusal) { fail refusal }
 
   cut = @cut_for(plan.document)
-  var undone = Map<Doc, List<Change>>()
-  for document, kept in cut {
-    invariant every other: Doc {
-      identical(
-        stack_in(@stacks, other),
-        if cut.has(other) and not _rest.has(other) {
-          (old self).stack(other)[..cut[other]]
-        } else {
-          (old self).stack(other)
-        },
-      )
-    }
-
-    invariant every action, link in @links { identical((old @links).get(action), some(link)) }
-    invariant every action, link in old @links {
-      every other, at in link.positions {
-        if @links.has(action) { at < stack_in(@stacks, other).size } else { undoes(cut, other, at) }
-      }
-    }
-
-    entries = @stacks[document].split_off(kept)
-    unlink(edit @links, entries)
-    undone[document] = newest_first(entries)
-  }
-
-  undone
+  proof plan_matches_cut(self, plan.document, plan.steps, cut)
+  proof cut_is_unblocked(self, plan.steps, cut)
+  @remove_above(cut)
 }
 
 // Turns a shared step into one local step in each of its documents, for good. Each keeps the step's
@@ -232,26 +250,6 @@ pub fn History.forget(edit self, document: Doc) {
     link.forgotten.push(document)
     if link.positions.is_empty() { @links.swap_remove(entry.action) }
   }
-}
-
-fn unlink<Doc: Key + Copy + Owned, Change: Owned>(
-  edit links: Map<ActionId, Link<Doc>>,
-  entries: [Entry<Change>],
-) {
-  claim every action, link in links { identical((old links).get(action), some(link)) }
-  claim every entry in entries { not links.has(entry.action) }
-  claim every action, _ in old links {
-    links.has(action) or any entry in entries { entry.action == action }
-  }
-
-  for entry in entries { links.swap_remove(entry.action) }
-}
-
-fn newest_first<Change: Owned>(take entries: List<Entry<Change>>) -> List<Change> {
-  var changes = List<Change>()
-  for entry in take entries { changes.append(take entry.changes) }
-  changes.reverse()
-  changes
 }
 
 fn History.stack(self, document: Doc) -> [Entry<Change>] {

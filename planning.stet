@@ -108,13 +108,3 @@ fn History.steps_above(self, cut: Map<Doc, Size>) -> List<Step<Doc>> {
   steps.sort_with((one, other) => one.action > other.action)
   steps
 }
-
-// The search has either cut below this entry, or has it on its list.
-spec fn is_covered<Doc: Key + Copy + Owned>(
-  cut: Map<Doc, Size>,
-  pending: [(Doc, Size)],
-  document: Doc,
-  position: Size,
-) -> Bool {
-  undoes(cut, document, position) or pending.has((document, position))
-}

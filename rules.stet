@@ -44,6 +44,10 @@ spec fn undoes<Doc: Key + Copy + Owned>(cut: Map<Doc, Size>, document: Doc, at: 
   cut.get(document) is some(kept) and kept <= at
 }
 
+spec fn undoes_all<Doc: Key + Copy + Owned>(cut: Map<Doc, Size>, link: Link<Doc>) -> Bool {
+  every document, at in link.positions { undoes(cut, document, at) }
+}
+
 // The cut undoes something in each document that it names.
 spec fn History.is_inside(self, cut: Map<Doc, Size>) -> Bool {
   every document, kept in cut { kept < @stack(document).size }
@@ -72,15 +76,9 @@ spec fn History.is_forced_at(self, requested: Doc, document: Doc, at: Int) -> Bo
   }
 }
 
+// Every legal way to undo the request undoes all that this cut does.
 spec fn History.is_forced(self, requested: Doc, cut: Map<Doc, Size>) -> Bool {
   every document, kept in cut { @is_forced_at(requested, document, kept) }
-}
-
-spec fn stack_in<Doc: Key + Copy + Owned, Change: Owned>(
-  stacks: Map<Doc, List<Entry<Change>>>,
-  document: Doc,
-) -> [Entry<Change>] {
-  if stacks.get(document) is some(stack) { stack } else { [] }
 }
 
 // The step is the one that this entry belongs to, with all of its documents and no others.
@@ -93,33 +91,17 @@ spec fn History.describes(self, step: Step<Doc>, document: Doc, entry: Entry<Cha
     }
 }
 
+// One of the steps is that of the entry at this position.
 spec fn History.lists(self, steps: [Step<Doc>], document: Doc, at: Int) -> Bool {
   0 <= at < @stack(document).size
     and any step in steps { @describes(step, document, @stack(document)[at]) }
-}
-
-spec fn History.lists_range(self, steps: [Step<Doc>], document: Doc, start: Int, end: Int) -> Bool {
-  every at in start..end { @lists(steps, document, at) }
-}
-
-spec fn History.lists_shared(self, steps: [Step<Doc>], action: ActionId) -> Bool {
-  @links.get(action) is some(link) and any step in steps {
-    step.action == action
-      and step.documents == link.positions.keys()
-      and step.forgotten == link.forgotten
-  }
-}
-
-spec fn History.is_above(self, cut: Map<Doc, Size>, step: Step<Doc>) -> Bool {
-  any document, kept in cut {
-    any at in kept..@stack(document).size { @describes(step, document, @stack(document)[at]) }
-  }
 }
 
 spec fn is_newest_first<Doc: Key + Copy + Owned>(steps: [Step<Doc>]) -> Bool {
   every at in 1..steps.size { steps[at - 1].action >= steps[at].action }
 }
 
+// The step is in the history, and there's no legal way to undo the request that keeps it.
 spec fn History.is_forced_step(self, requested: Doc, step: Step<Doc>) -> Bool {
   any document, stack in @stacks {
     any at, entry in stack {
@@ -137,4 +119,33 @@ spec fn History.is_plan_for(self, requested: Doc, steps: [Step<Doc>]) -> Bool {
         if @is_forced_at(requested, document, at) { @lists(steps, document, at) }
       }
     }
+}
+
+// None of the steps touched a document that's closed or forgotten.
+spec fn History.is_unblocked(self, steps: [Step<Doc>]) -> Bool {
+  every step in steps {
+    step.forgotten.is_empty() and every document in step.documents { not @closed.has(document) }
+  }
+}
+
+// The stack lost entries only from its end, and `undone` has all their changes, in reverse order.
+spec fn is_rolled_back<Change: Owned>(
+  before: [Entry<Change>],
+  after: [Entry<Change>],
+  undone: [Change],
+) -> Bool {
+  after.size <= before.size
+    and identical(after, before[..after.size])
+    and identical(undone, changes_in(before[after.size..]).reversed())
+}
+
+spec fn changes_in<Change: Owned>(entries: [Entry<Change>]) -> [Change] {
+  entries.flat_map(entry => entry.changes)
+}
+
+spec fn list_at<Doc: Key + Copy + Owned, Item: Owned>(
+  lists: Map<Doc, List<Item>>,
+  document: Doc,
+) -> [Item] {
+  if lists.get(document) is some(list) { list } else { [] }
 }

@@ -1,0 +1,113 @@
+// Terms and lemmas that only the proofs about plans need.
+
+part of crossundo
+
+// The search has either cut below this entry, or has it on its list.
+spec fn is_covered<Doc: Key + Copy + Owned>(
+  cut: Map<Doc, Size>,
+  pending: [(Doc, Size)],
+  document: Doc,
+  position: Size,
+) -> Bool {
+  undoes(cut, document, position) or pending.has((document, position))
+}
+
+spec fn History.lists_range(self, steps: [Step<Doc>], document: Doc, start: Int, end: Int) -> Bool {
+  every at in start..end { @lists(steps, document, at) }
+}
+
+spec fn History.lists_shared(self, steps: [Step<Doc>], action: ActionId) -> Bool {
+  @links.get(action) is some(link) and any step in steps {
+    step.action == action
+      and step.documents == link.positions.keys()
+      and step.forgotten == link.forgotten
+  }
+}
+
+spec fn History.is_above(self, cut: Map<Doc, Size>, step: Step<Doc>) -> Bool {
+  any document, kept in cut {
+    any at in kept..@stack(document).size { @describes(step, document, @stack(document)[at]) }
+  }
+}
+
+// A whole cut treats all the entries of one step alike.
+proof fn step_is_cut<Doc: Key + Copy + Owned, Change: Owned>(
+  history: History<Doc, Change>,
+  cut: Map<Doc, Size>,
+  step: Step<Doc>,
+  one: Doc,
+  one_at: Int,
+  other: Doc,
+  other_at: Int,
+) {
+  require history.is_whole(cut)
+  require 0 <= one_at < history.stack(one).size, 0 <= other_at < history.stack(other).size
+  require history.describes(step, one, history.stack(one)[one_at])
+  require history.describes(step, other, history.stack(other)[other_at])
+  claim undoes(cut, one, one_at) == undoes(cut, other, other_at)
+}
+
+// The steps that were approved are the ones that the cut removes.
+proof fn plan_matches_cut<Doc: Key + Copy + Owned, Change: Owned>(
+  history: History<Doc, Change>,
+  requested: Doc,
+  steps: [Step<Doc>],
+  cut: Map<Doc, Size>,
+) {
+  require history.is_plan_for(requested, steps)
+  require history.can_undo(requested, cut), history.is_forced(requested, cut)
+  claim every document, stack in history.stacks {
+    every at in 0..stack.size {
+      undoes(cut, document, at) == history.lists(steps, document, at)
+    }
+  }
+
+  prove every step in steps {
+    every one, one_stack in history.stacks {
+      every one_at, one_entry in one_stack {
+        every other, other_stack in history.stacks {
+          every other_at, other_entry in other_stack {
+            if history.describes(step, one, one_entry)
+                and history.describes(step, other, other_entry) {
+              undoes(cut, one, one_at) == undoes(cut, other, other_at)
+            }
+          }
+        }
+      }
+    }
+  } by {
+    step_is_cut(history, cut, step, one, one_at, other, other_at)
+  }
+}
+
+// What `refusal` found out about the steps holds for the cut too.
+proof fn cut_is_unblocked<Doc: Key + Copy + Owned, Change: Owned>(
+  history: History<Doc, Change>,
+  steps: [Step<Doc>],
+  cut: Map<Doc, Size>,
+) {
+  require history.is_inside(cut)
+  require every document, stack in history.stacks {
+    every at in 0..stack.size {
+      undoes(cut, document, at) == history.lists(steps, document, at)
+    }
+  }
+
+  require history.is_unblocked(steps)
+  claim every document, _ in cut { not history.closed.has(document) }
+  claim every _, link in history.links {
+    if undoes_all(cut, link) { link.forgotten.is_empty() }
+  }
+
+  prove every document, kept in cut { history.lists(steps, document, kept) }
+  prove every _, link in history.links {
+    every document, at in link.positions {
+      if undoes(cut, document, at) { history.lists(steps, document, at) }
+    }
+  }
+
+  prove every _, link in history.links {
+    link.forgotten.is_empty()
+      or not undoes(cut, link.positions.key_at(0), link.positions.value_at(0))
+  }
+}
