@@ -65,6 +65,8 @@ pub type History<Doc: Key + Copy + Owned, Change: Owned> {
   claim every _, link in @links { not link.positions.is_empty() }
 
 pub fn History.new() -> History<Doc, Change> {
+  claim result.stacks.is_empty() and result.links.is_empty() and result.closed.is_empty()
+
   History { stacks: Map(), links: Map(), closed: Set(), next_action: ActionId(1) }
 }
 
@@ -75,6 +77,12 @@ pub fn History.record(
   document: Doc,
   take change: Change,
 ) -> ignorable ActionId {
+  claim result == old @next_action and result < @next_action
+  claim identical(@links, old @links) and identical(@closed, old @closed)
+  claim every other: Doc {
+    is_recorded((old self).stack(other), @stack(other), result, other, [(document, old change)])
+  }
+
   action = @next_action
   @next_action = ActionId(Int(action) + 1)
   @stacks.get_or_insert(document, []).push(Entry { action, label, changes: [change] })
@@ -88,10 +96,37 @@ pub fn History.record_shared(
   label: Str,
   take changes: List<(Doc, Change)>,
 ) -> ignorable ActionId {
+  claim result == old @next_action and result < @next_action
+  claim identical(@closed, old @closed)
+  claim every document: Doc {
+    is_recorded((old self).stack(document), @stack(document), result, document, old changes)
+  }
+
+  // The step is shared if it touched two documents, and no other step's sharing changes.
+  claim every one in old changes {
+    every other in old changes { one.0 == other.0 or @links.has(result) }
+  }
+
+  claim if @links.get(result) is some(link) { link.forgotten.is_empty() }
+  claim every other: ActionId {
+    other == result or identical(@links.get(other), (old @links).get(other))
+  }
+
   action = @next_action
   @next_action = ActionId(Int(action) + 1)
   var positions = Map<Doc, Size>()
-  for (document, change) in take changes {
+  for done, (document, change) in take changes {
+    invariant every other: Doc {
+      is_recorded(
+        (old self).stack(other),
+        list_at(@stacks, other),
+        action,
+        other,
+        (old changes)[..done],
+      )
+    }
+
+    invariant every made in (old changes)[..done] { positions.has(made.0) }
     invariant is_in_order(@stacks, @next_action)
     invariant links_find_entries(@links, @stacks) and links_miss_nothing(@links, @stacks)
     invariant every other, at in positions {
@@ -216,14 +251,34 @@ pub fn History.undo(edit self, plan: Plan<Doc>) -> Map<Doc, List<Change>> fails 
 // Turns a shared step into one local step in each of its documents, for good. Each keeps the step's
 // action, label and place in its document's history.
 pub fn History.split(edit self, action: ActionId) fails NotShared {
+  claim fails == not (old @links).has(action)
+  claim identical(self, History { ..old self, links: @links }) and not @links.has(action)
+  claim every other: ActionId {
+    other == action or identical(@links.get(other), (old @links).get(other))
+  }
+
   if @links.swap_remove(action) is none { fail NotShared { action } }
 }
 
 // Holds back any undo that would change this document, until it's reopened. It keeps its history,
 // and steps can still be recorded in it, since a rename may well change a file that isn't open.
-pub fn History.close(edit self, document: Doc) { @closed.add(document) }
+pub fn History.close(edit self, document: Doc) {
+  claim identical(self, History { ..old self, closed: @closed })
+  claim every other: Doc {
+    @is_closed(other) == (other == document or (old self).is_closed(other))
+  }
 
-pub fn History.reopen(edit self, document: Doc) { @closed.swap_remove(document) }
+  @closed.add(document)
+}
+
+pub fn History.reopen(edit self, document: Doc) {
+  claim identical(self, History { ..old self, closed: @closed })
+  claim every other: Doc {
+    @is_closed(other) == (other != document and (old self).is_closed(other))
+  }
+
+  @closed.swap_remove(document)
+}
 
 // A document is open unless it has been closed.
 pub fn History.is_closed(self, document: Doc) -> Bool { @closed.has(document) }
@@ -232,17 +287,29 @@ pub fn History.is_closed(self, document: Doc) -> Bool { @closed.has(document) }
 // for good, or has changed in a way that wasn't recorded. The steps that it shared can no longer be
 // undone everywhere, so the other documents can only get past them by `split`.
 pub fn History.forget(edit self, document: Doc) {
+  claim @stack(document).is_empty()
+    and not @is_closed(document)
+    and @next_action == old @next_action
+  claim every other: Doc {
+    other == document
+      or (identical(@stack(other), (old self).stack(other))
+        and @is_closed(other) == (old self).is_closed(other))
+  }
+
+  // A shared step stays shared in its other documents, and remembers each one that it has lost.
+  claim every action, _ in @links { (old @links).has(action) }
+  claim every action, was in old @links { remembers(@links.get(action), was, document) }
+
   @closed.swap_remove(document)
   stack = @stacks.swap_remove(document) else return
   for done, entry in stack {
-    invariant every action, link in @links {
-      (old @links).get(action) is some(was)
-        and (every other: Doc {
-          other == document or link.positions.get(other) == was.positions.get(other)
-        })
-        and (if link.positions.get(document) is some(at) {
-          at >= done and was.positions.get(document) == at
-        })
+    invariant every action, _ in @links { (old @links).has(action) }
+    invariant every action, was in old @links {
+      if was.positions.get(document) is some(at) and at < done {
+        remembers(@links.get(action), was, document)
+      } else {
+        identical(@links.get(action), some(was))
+      }
     }
 
     edit link = @links.get(entry.action) else continue

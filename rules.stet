@@ -149,3 +149,35 @@ spec fn list_at<Doc: Key + Copy + Owned, Item: Owned>(
 ) -> [Item] {
   if lists.get(document) is some(list) { list } else { [] }
 }
+
+// The stack gained one entry, which has all the changes to this document in their order. If there
+// are none, it stayed the same.
+spec fn is_recorded<Doc: Key + Copy + Owned, Change: Owned>(
+  before: [Entry<Change>],
+  after: [Entry<Change>],
+  action: ActionId,
+  document: Doc,
+  changes: [(Doc, Change)],
+) -> Bool {
+  mine = changes.filter(made => made.0 == document)
+  if mine.size == 0 { return identical(after, before) }
+  after.size == before.size + 1
+    and identical(after[..before.size], before)
+    and after[before.size].action == action
+    and after[before.size].changes.size == mine.size
+    and every at, made in mine { identical(after[before.size].changes[at], made.1) }
+}
+
+// What's left of a link once a document is forgotten. It only goes if it had no other document.
+spec fn remembers<Doc: Key + Copy + Owned>(now: Link<Doc>?, was: Link<Doc>, document: Doc) -> Bool {
+  link = now
+    else return was.positions.has(document)
+      and every other, _ in was.positions { other == document }
+  not link.positions.is_empty()
+    and not link.positions.has(document)
+    and (every other: Doc {
+      other == document or link.positions.get(other) == was.positions.get(other)
+    })
+    and link.forgotten
+      == if was.positions.has(document) { was.forgotten + [document] } else { was.forgotten }
+}
