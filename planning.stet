@@ -87,13 +87,9 @@ fn History.steps_above(self, cut: Map<Doc, Size>) -> List<Step<Doc>> {
   for document, kept in cut {
     invariant every step in steps { @is_above(cut, step) }
     invariant every action in listed { @links.has(action) and @lists_shared(steps, action) }
-    invariant every other, from in cut {
-      _rest.has(other) or @lists_range(steps, other, from, @stack(other).size)
-    }
 
     spec before = steps
     for at in kept..@stack(document).size {
-      invariant every step in steps { @is_above(cut, step) }
       invariant every action in listed { @links.has(action) and @lists_shared(steps, action) }
       invariant before.is_prefix_of(steps)
       invariant @lists_range(steps, document, kept, at)
