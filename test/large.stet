@@ -1,0 +1,69 @@
+// Runs the shapes of history that a careless design would take quadratic time on, or overflow the
+// stack on. Each takes a second or two, and would take far longer if it were quadratic.
+import crossundo { History }
+
+type Edits = History<Int, Int>
+
+const size = 500_000
+
+fn undo_in(edit history: Edits, document: Int) -> Map<Int, List<Int>> {
+  history.undo(history.plan_undo(document) else panic("{document} has nothing to undo"))
+}
+
+fn change_all(count: Int) -> List<(Int, Int)> { List.filled_by(count, document => (document, 0)) }
+
+// Each undo has many newer steps in another document, which it shouldn't look at.
+fn old_steps() -> Bool {
+  var history = Edits.new()
+  for document in 0..2 {
+    for change in 0..size { history.record("type", document, change) }
+  }
+
+  for change in reverse 0..size {
+    if undo_in(edit history, 0)[0] != [change] { return false }
+  }
+
+  history.latest(0) is none and history.steps(1).size == size
+}
+
+// Each document shares a step with the next, so undoing the first forces them all.
+fn long_chain() -> Bool {
+  var history = Edits.new()
+  for link in 0..size {
+    history.record_shared("move", [(link, link), (link + 1, link)])
+  }
+
+  undone = undo_in(edit history, 0)
+  undone.size == size + 1 and undone[7] == [7, 6] and history.latest(size) is none
+}
+
+fn wide_step() -> Bool {
+  var history = Edits.new()
+  history.record_shared("rename", change_all(size))
+  for document in 1..size { history.record("type", document, 1) }
+  undone = undo_in(edit history, 0)
+  undone.size == size and undone[0] == [0] and undone[size - 1] == [1, 0]
+}
+
+fn wide_step_closed_and_forgotten() -> Bool {
+  var history = Edits.new()
+  rename = history.record_shared("rename", change_all(size))
+  for document in 1..size { history.close(document) }
+  plan = history.plan_undo(0) else return false
+  some(:closed(closed)) = history.refusal(plan) else return false
+  for document in closed { history.forget(document) }
+  history.split(rename)
+  closed.size == size - 1 and undo_in(edit history, 0).keys() == [0]
+}
+
+fn report(name: Str, start: MonotonicTime, is_right: Bool) {
+  if not is_right { panic("wrong answer for {name}") }
+  Console.print("{name}: {(Clock.monotonic() - start).ms()} ms")
+}
+
+fn main() {
+  report("old steps", Clock.monotonic(), old_steps())
+  report("long chain", Clock.monotonic(), long_chain())
+  report("wide step", Clock.monotonic(), wide_step())
+  report("closed and forgotten", Clock.monotonic(), wide_step_closed_and_forgotten())
+}
