@@ -7,6 +7,9 @@ pub module
 
 part planning, removing, rules, proofs/plans
 
+// A panic partway through an undo would leave a shared step half undone.
+must only panic explicitly
+
 // Identifies one thing that the user did. Later actions have greater ids, and none is reused.
 pub type ActionId = distinct Int
 
@@ -84,7 +87,7 @@ pub fn History.record(
   }
 
   action = @next_action
-  @next_action = ActionId(Int(action) + 1)
+  @next_action = id_after(action)
   @stacks.get_or_insert(document, []).push(Entry { action, label, changes: [change] })
   action
 }
@@ -113,7 +116,7 @@ pub fn History.record_shared(
   }
 
   action = @next_action
-  @next_action = ActionId(Int(action) + 1)
+  @next_action = id_after(action)
   var positions = Map<Doc, Size>()
   for done, (document, change) in take changes {
     invariant every other: Doc {
@@ -317,6 +320,10 @@ pub fn History.forget(edit self, document: Doc) {
     link.forgotten.push(document)
     if link.positions.is_empty() { @links.swap_remove(entry.action) }
   }
+}
+
+fn id_after(action: ActionId) -> ActionId {
+  ActionId(Int(action).checked_add(1) else panic("no history records 2^63 actions"))
 }
 
 fn History.stack(self, document: Doc) -> [Entry<Change>] {

@@ -9,6 +9,7 @@ part of crossundo
 // undone. It starts just below that step, and goes lower only where a shared step needs it to.
 fn History.cut_for(self, document: Doc) -> Map<Doc, Size> {
   proved require not @stack(document).is_empty()
+  claim terminates
   claim @is_inside(result)
   claim @can_undo(document, result)
   claim @is_forced(document, result)
@@ -16,6 +17,10 @@ fn History.cut_for(self, document: Doc) -> Map<Doc, Size> {
   var cut = Map<Doc, Size>(), followed = Set<ActionId>()
   var pending: List<(Doc, Size)> = [(document, @stack(document).size - 1)]
   while pending.pop() is some((reached, position)) {
+    decreases (
+      @stacks.entry_list().sum(stack => cut.get(stack.key) else stack.value.size),
+      pending.size,
+    )
     invariant @is_inside(cut)
     invariant every place in pending { place.1 < @stack(place.0).size }
     invariant @is_forced(document, cut)
