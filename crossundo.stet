@@ -21,6 +21,10 @@ pub data Step<Doc: Key + Copy + Owned> {
   forgotten: List<Doc> = [],  // It touched these too, but can no longer be undone in them.
 }
 
+// Whether `split` would accept this step, if it's still in the history. Only a shared step can have
+// others in its way.
+pub fn Step.is_shared(self) -> Bool { @documents.size + @forgotten.size > 1 }
+
 // What an undo in `document` would take. The steps are newest first, which is the order to undo
 // them in. So the last is the one that was asked for, and the others stand in its way.
 pub data Plan<Doc: Key + Copy + Owned> { document: Doc, steps: List<Step<Doc>> }

@@ -107,11 +107,15 @@ fn Session.run(edit self, call: Call) {
     :approve(pick) => if recent(@proposals, pick) is some(proposal) { @approve(proposal) }
     :undo(document) => if @propose(document) is some(proposal) { @approve(proposal) }
     :split(pick) => if recent(@actions, pick) is some(action) {
-      if @model.split(action) {
-        @history.split(action)
-      } else {
-        expect @history.split(action) fails _
-      }
+      looks_shared = List
+        .filled_by(document_count, document => document)
+        .any(
+          document => @history.steps(document)
+            .any(step => step.action == action and step.is_shared())
+        )
+      was_shared = @model.split(action)
+      expect looks_shared == was_shared
+      if was_shared { @history.split(action) } else { expect @history.split(action) fails _ }
     }
     :close(document) => {
       @history.close(document)
