@@ -12,3 +12,11 @@
 4. What's undone is exactly what I approved. If that's no longer the right plan, nothing is undone.
 5. Nothing is undone in a closed document.
 6. No change of mine is lost or undone twice. It stays in the history until undo hands it back, or I have its document forgotten.
+
+## Other rules
+- An action that changed nothing records no step, and one whose changes are all in one document is local.
+- A step can be recorded in a closed document, which stays closed.
+- A document is open until it's closed, and closes aren't counted: one `reopen` undoes any number.
+- A forgotten document's name starts again, open and empty, and isn't tied to the steps that it used to share.
+- The pieces of a split step keep its action id and label, and can't be joined again. If a plan has several, they're in no particular order.
+- A plan that could be refused for several reasons gets the first of `:stale`, `:must_split` and `:closed`.

@@ -1,2 +1,76 @@
 # crossundo
 Separate undo histories for many documents, joined by shared steps.
+
+Renaming something across five files is one action, yet each file has its own undo history. You record each step with the documents that it touched. Asked to undo in one document, the package finds the later steps elsewhere that stand in the way, and returns a plan for your user to approve. It then hands back the changes for you to revert. It never touches a document itself.
+
+## Using it
+Add it to a Stet project with `stet add PATH/TO/THIS/FOLDER me/crossundo`.
+
+```stet
+import me/crossundo { History }
+
+fn main() {
+  // The first type names a document, and the second is whatever you need to revert an edit.
+  var history = History<Text, Text>.new()
+  history.record_shared("Rename", [("a.py", "rename in a"), ("b.py", "rename in b")])
+  history.record("Type", "b.py", "typing in b")
+  history.record("Paste", "c.py", "paste in c")
+
+  plan = history.plan_undo("a.py") else return  // It's none if there's nothing to undo.
+  for step in plan.steps { Console.print("{step.label} in {step.documents.join(", ")}") }
+
+  // Once the user has approved:
+  undone = history.undo(plan) catch refusal {
+    Console.print("Nothing was undone: {refusal}")
+    return
+  }
+
+  for document, changes in undone {
+    for change in changes { Console.print("{document}: revert {change}") }
+  }
+}
+```
+```text
+Type in b.py
+Rename in a.py, b.py
+a.py: revert rename in a
+b.py: revert typing in b
+b.py: revert rename in b
+```
+The typing is in the rename's way, so it's undone first, and the paste is left alone. [demo/main.stet](demo/main.stet) is a small editor that also closes a file and splits a step.
+
+| Call | What it does |
+|-|-|
+| `record(label, document, change)` | Records a local step, and returns its action's id. |
+| `record_shared(label, changes)` | Records one step from a list of `(document, change)`. A document may have several. |
+| `latest(document)`, `steps(document)` | Returns a document's newest step, or all its steps, newest first. |
+| `plan_undo(document)` | Returns the steps to undo, newest first. The last is the one that was asked for. |
+| `refusal(plan)` | Says why `undo` would refuse the plan now, so that you can offer a way out before you ask. |
+| `undo(plan)` | Removes the plan's steps, and returns each document's changes, newest first. |
+| `split(action)` | Turns a shared step into a local one in each of its documents. It fails if there's no such shared step. |
+| `close(document)`, `reopen(document)`, `is_closed(document)` | A closed document keeps its history, but nothing is undone in it. |
+| `forget(document)` | Drops a document's history, for when it's gone for good or has changed behind your back. |
+
+| If `undo` fails with | Then |
+|-|-|
+| `:stale` | The same request would now give another plan. Plan again, and ask again. Work in unrelated documents doesn't cause this. |
+| `:must_split(actions)` | Those steps are shared with a forgotten document. Split them, and plan again. |
+| `:closed(documents)` | Reopen them, and the same plan will run. Or split the steps that lead to them, and plan again. |
+
+- `undo` removes the steps as it hands their changes back, so revert them all. If a document might be unwritable, keep it closed until it's ready.
+- Name documents by something that survives a move or a new file name, or their histories won't follow them.
+- There's no redo, and a history is kept only in memory.
+- Planning and undoing take time that depends on the size of the plan, and not of the history. Recording and undoing a chain of 500,000 shared steps takes about two seconds.
+
+## What's proved
+- **All or none.** After an undo, each shared step is either gone from every document that it touched, or still in all of those that weren't forgotten. One that has lost a document isn't undone. A step stays shared until it's undone, it's split, or all its documents are forgotten.
+- **Only what's forced.** A plan lists a step exactly when there's no way to undo the requested step and keep that one, without breaking the rules above and below. Its steps are newest first.
+- **Exact reverse order.** Recording puts a step's changes at the end of each of its documents' histories. An undo takes steps only from the end, and returns exactly their changes, in reverse.
+- **Only what was approved.** An undo removes the plan's steps and no others. It runs exactly when the plan is the one that the same request would give now, and has no closed or forgotten document. A refused undo changes nothing.
+- **Nothing else is lost.** Splitting, closing and reopening change no document's steps, and forgetting drops only its own document's.
+- No index is out of range, and the search for a plan always ends.
+
+The proofs are checked with Int for both documents and changes. The code is the same for other types, and Text is tested.
+
+## What's only tested
+Which reason a refusal gives and what it lists, that a plan lists no step twice, the labels, what `latest`, `steps` and `is_shared` return, and the speed. All but the labels and the speed are compared with a slow model, on generated sessions.
