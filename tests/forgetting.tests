@@ -46,3 +46,17 @@ test "a plan from before one of its documents was forgotten is stale" {
   history.forget(each("a", "b"))
   expect history.undo(approved) fails :stale
 }
+
+test "a step keeps its label, however many of its documents are forgotten" {
+  var history = Edits.new()
+  rename = act(edit history, "rename", "abcd")
+  for document in ["d", "b", "c"] {
+    history.forget(document)
+    expect plan(history, "a").steps.map(step => step.label) == ["rename"]
+    expect history.latest("a")?.label == "rename"
+  }
+
+  expect history.latest("a")?.forgotten == ["d", "b", "c"]
+  history.split(rename)
+  expect planned(history, "a") == "rename:a"
+}

@@ -8,21 +8,28 @@ const document_count = 5
 
 type Doc = Int where 0 <= it < document_count
 
-// Each change is a number that's only used once.
-data ModelStep { action: ActionId, changes: List<(Int, Int)>, forgotten: List<Int> = [] }
+// Each change is a number that's only used once, and each action has its own label.
+data ModelStep {
+  action: ActionId,
+  label: Text,
+  changes: List<(Int, Int)>,
+  forgotten: List<Int> = [],
+}
 
 fn ModelStep.documents(self) -> List<Int> { Set.of(@changes.map(change => change.0)).keys() }
 
 fn ModelStep.touches(self, document: Int) -> Bool { @documents().has(document) }
 
-fn ModelStep.summary(self) -> Summary { (@action, @documents().sorted(), @forgotten.sorted()) }
+fn ModelStep.summary(self) -> Summary {
+  (@action, @label, @documents().sorted(), @forgotten.sorted())
+}
 
-// A step's action, documents and forgotten documents.
-type Summary = (ActionId, List<Int>, List<Int>)
+// A step's action, label, documents and forgotten documents.
+type Summary = (ActionId, Text, List<Int>, List<Int>)
 
 fn summaries(steps: [Step<Int>]) -> List<Summary> {
   expect steps.map(step => Int(step.action)).reversed().is_sorted()
-  steps.map(step => (step.action, step.documents.sorted(), step.forgotten.sorted()))
+  steps.map(step => (step.action, step.label, step.documents.sorted(), step.forgotten.sorted()))
 }
 
 data Model { steps: List<ModelStep> = [], closed: Set<Int> = Set() }
@@ -54,7 +61,7 @@ fn Model.split(edit self, action: ActionId) -> Bool {
   whole = @steps.remove(at)
   for document in whole.documents() {
     changes = whole.changes.filter(change => change.0 == document)
-    @steps.insert(at, ModelStep { action, changes })
+    @steps.insert(at, ModelStep { action, label: whole.label, changes })
   }
 
   true
@@ -94,14 +101,15 @@ type Session {
 }
 
 fn Session.run(edit self, call: Call) {
+  label = "action {@actions.size}"
   match call {
     :record(document) => {
       change = @new_change()
-      @note_action(@history.record("local", document, change), [(document, change)])
+      @note_action(@history.record(label, document, change), label, [(document, change)])
     }
     :record_shared(documents) => {
       changes = documents.map(document => (Int(document), @new_change()))
-      @note_action(@history.record_shared("shared", changes), changes)
+      @note_action(@history.record_shared(label, changes), label, changes)
     }
     :propose(document) => if @propose(document) is some(proposal) { @proposals.push(proposal) }
     :approve(pick) => if recent(@proposals, pick) is some(proposal) { @approve(proposal) }
@@ -149,10 +157,10 @@ fn Session.new_change(edit self) -> Int {
   @change_count
 }
 
-fn Session.note_action(edit self, action: ActionId, take changes: List<(Int, Int)>) {
+fn Session.note_action(edit self, action: ActionId, label: Str, take changes: List<(Int, Int)>) {
   expect not @actions.has(action)
   @actions.push(action)
-  if not changes.is_empty() { @model.steps.push(ModelStep { action, changes }) }
+  if not changes.is_empty() { @model.steps.push(ModelStep { action, label, changes }) }
 }
 
 fn Session.propose(self, document: Int) -> Proposal? {
@@ -219,6 +227,25 @@ test "it agrees with the model in long sessions that mostly record" {
       30..=33 => :split(u8(rng.below(10)))
       34 => :close(document)
       35..=38 => :reopen(document)
+      else => :forget(document)
+    })
+  }
+}
+
+// A step has to be wide to lose several documents, or to leave several pieces in one plan.
+test "it agrees with the model in long sessions of wide steps" {
+  var rng = random.new(each(0..40)), session = Session {}
+  for _ in 0..80 {
+    document = Doc(rng.below(document_count))
+    session.run(match rng.below(20) {
+      0..=1 => :record(document)
+      2..=7 => :record_shared(List.filled_by(rng.below(7), _ => Doc(rng.below(document_count))))
+      8..=9 => :propose(document)
+      10 => :approve(u8(rng.below(3)))
+      11..=12 => :undo(document)
+      13..=15 => :split(u8(rng.below(4)))
+      16 => :close(document)
+      17 => :reopen(document)
       else => :forget(document)
     })
   }
