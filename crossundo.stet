@@ -69,6 +69,7 @@ pub type History<Doc: Key + Copy + Owned, Change: Owned> {
   claim every action, _ in @links { action < @next_action }
   claim links_find_entries(@links, @stacks)
   claim links_miss_nothing(@links, @stacks)
+  claim labels_agree(@stacks)
   claim every _, link in @links { not link.positions.is_empty() }
 
 pub fn History.new() -> History<Doc, Change> {
@@ -87,7 +88,9 @@ pub fn History.record(
   claim result == old @next_action and result < @next_action
   claim identical(@links, old @links) and identical(@closed, old @closed)
   claim every other: Doc {
-    is_recorded((old self).stack(other), @stack(other), result, other, [(document, old change)])
+    is_recorded((old self).stack(other), @stack(other), result, label, other, [
+      (document, old change),
+    ])
   }
 
   action = @next_action
@@ -106,7 +109,7 @@ pub fn History.record_shared(
   claim result == old @next_action and result < @next_action
   claim identical(@closed, old @closed)
   claim every document: Doc {
-    is_recorded((old self).stack(document), @stack(document), result, document, old changes)
+    is_recorded((old self).stack(document), @stack(document), result, label, document, old changes)
   }
 
   // The step is shared if it touched two documents, and no other step's sharing changes.
@@ -128,13 +131,14 @@ pub fn History.record_shared(
         (old self).stack(other),
         list_at(@stacks, other),
         action,
+        label,
         other,
         (old changes)[..done],
       )
     }
 
     invariant every made in (old changes)[..done] { positions.has(made.0) }
-    invariant is_in_order(@stacks, @next_action)
+    invariant is_in_order(@stacks, @next_action) and labels_agree(@stacks)
     invariant links_find_entries(@links, @stacks) and links_miss_nothing(@links, @stacks)
     invariant every other, at in positions {
       @stacks.get(other) is some(entries)
@@ -144,7 +148,7 @@ pub fn History.record_shared(
 
     invariant every other, entries in @stacks {
       every at, entry in entries {
-        if entry.action == action { positions.get(other) == at }
+        if entry.action == action { positions.get(other) == at and entry.label == label }
       }
     }
 

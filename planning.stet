@@ -91,11 +91,11 @@ fn History.steps_above(self, cut: Map<Doc, Size>) -> List<Step<Doc>> {
   var steps = List<Step<Doc>>(), listed = Set<ActionId>()
   for document, kept in cut {
     invariant every step in steps { @is_above(cut, step) }
-    invariant every action in listed { @links.has(action) and @lists_shared(steps, action) }
+    invariant every action in listed { @links.has(action) and has_action(steps, action) }
 
     spec before = steps
     for at in kept..@stack(document).size {
-      invariant every action in listed { @links.has(action) and @lists_shared(steps, action) }
+      invariant every action in listed { @links.has(action) and has_action(steps, action) }
       invariant before.is_prefix_of(steps)
       invariant @lists_range(steps, document, kept, at)
 

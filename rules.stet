@@ -39,6 +39,21 @@ spec fn links_miss_nothing<Doc: Key + Copy + Owned, Change: Owned>(
   }
 }
 
+// An action has the same label in each of its documents.
+spec fn labels_agree<Doc: Key + Copy + Owned, Change: Owned>(
+  stacks: Map<Doc, List<Entry<Change>>>,
+) -> Bool {
+  every _, one_stack in stacks {
+    every _, other_stack in stacks {
+      every one in one_stack {
+        every other in other_stack {
+          if one.action == other.action { one.label == other.label }
+        }
+      }
+    }
+  }
+}
+
 // Whether a cut undoes the entry at this position.
 spec fn undoes<Doc: Key + Copy + Owned>(cut: Map<Doc, Size>, document: Doc, at: Int) -> Bool {
   cut.get(document) is some(kept) and kept <= at
@@ -81,9 +96,11 @@ spec fn History.is_forced(self, requested: Doc, cut: Map<Doc, Size>) -> Bool {
   every document, kept in cut { @is_forced_at(requested, document, kept) }
 }
 
-// The step is the one that this entry belongs to, with all of its documents and no others.
+// The step is the one that this entry belongs to, with its label, all of its documents and no
+// others.
 spec fn History.describes(self, step: Step<Doc>, document: Doc, entry: Entry<Change>) -> Bool {
   step.action == entry.action
+    and step.label == entry.label
     and if @links.get(entry.action) is some(link) {
       step.documents == link.positions.keys() and step.forgotten == link.forgotten
     } else {
@@ -150,12 +167,13 @@ spec fn list_at<Doc: Key + Copy + Owned, Item: Owned>(
   if lists.get(document) is some(list) { list } else { [] }
 }
 
-// The stack gained one entry, which has all the changes to this document in their order. If there
-// are none, it stayed the same.
+// The stack gained one entry, which has the label, and all the changes to this document in their
+// order. If there are none, it stayed the same.
 spec fn is_recorded<Doc: Key + Copy + Owned, Change: Owned>(
   before: [Entry<Change>],
   after: [Entry<Change>],
   action: ActionId,
+  label: Str,
   document: Doc,
   changes: [(Doc, Change)],
 ) -> Bool {
@@ -164,6 +182,7 @@ spec fn is_recorded<Doc: Key + Copy + Owned, Change: Owned>(
   after.size == before.size + 1
     and identical(after[..before.size], before)
     and after[before.size].action == action
+    and after[before.size].label == label
     and after[before.size].changes.size == mine.size
     and every at, made in mine { identical(after[before.size].changes[at], made.1) }
 }

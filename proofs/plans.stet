@@ -16,12 +16,8 @@ spec fn History.lists_range(self, steps: [Step<Doc>], document: Doc, start: Int,
   every at in start..end { @lists(steps, document, at) }
 }
 
-spec fn History.lists_shared(self, steps: [Step<Doc>], action: ActionId) -> Bool {
-  @links.get(action) is some(link) and any step in steps {
-    step.action == action
-      and step.documents == link.positions.keys()
-      and step.forgotten == link.forgotten
-  }
+spec fn has_action<Doc: Key + Copy + Owned>(steps: [Step<Doc>], action: ActionId) -> Bool {
+  any step in steps { step.action == action }
 }
 
 spec fn History.is_above(self, cut: Map<Doc, Size>, step: Step<Doc>) -> Bool {
