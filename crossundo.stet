@@ -71,6 +71,7 @@ pub type History<Doc: Key + Copy + Owned, Change: Owned> {
   claim links_miss_nothing(@links, @stacks)
   claim labels_agree(@stacks)
   claim every _, link in @links { not link.positions.is_empty() }
+  claim every _, link in @links { link.positions.size + link.forgotten.size > 1 }
 
 pub fn History.new() -> History<Doc, Change> {
   claim result.stacks.is_empty() and result.links.is_empty() and result.closed.is_empty()
@@ -112,9 +113,9 @@ pub fn History.record_shared(
     is_recorded((old self).stack(document), @stack(document), result, label, document, old changes)
   }
 
-  // The step is shared if it touched two documents, and no other step's sharing changes.
-  claim every one in old changes {
-    every other in old changes { one.0 == other.0 or @links.has(result) }
+  // The step is shared exactly if it touched two documents, and no other step's sharing changes.
+  claim @links.has(result) == any one in old changes {
+    any other in old changes { one.0 != other.0 }
   }
 
   claim if @links.get(result) is some(link) { link.forgotten.is_empty() }
@@ -138,6 +139,10 @@ pub fn History.record_shared(
     }
 
     invariant every made in (old changes)[..done] { positions.has(made.0) }
+    invariant every other, _ in positions {
+      any made in old changes { made.0 == other }
+    }
+
     invariant is_in_order(@stacks, @next_action) and labels_agree(@stacks)
     invariant links_find_entries(@links, @stacks) and links_miss_nothing(@links, @stacks)
     invariant every other, at in positions {
@@ -161,17 +166,30 @@ pub fn History.record_shared(
     }
   }
 
+  prove if positions.size > 1 { positions.key_at(0) != positions.key_at(1) }
   if positions.size > 1 { @links[action] = Link { positions } }
   action
 }
 
 // Returns the step that an undo in this document would ask for, as a menu's "Undo Rename" needs.
 pub fn History.latest(self, document: Doc) -> Step<Doc>? {
+  claim (result is none) == @stack(document).is_empty()
+  claim if result is some(step) and @stack(document).last() is some(entry) {
+    @describes(step, document, entry) and step.is_shared() == @links.has(step.action)
+  }
+
   @step_of(document, try @stack(document).last())
 }
 
 // Returns a document's steps, newest first.
 pub fn History.steps(self, document: Doc) -> List<Step<Doc>> {
+  claim result.size == @stack(document).size
+  claim every at, step in result {
+    @describes(step, document, @stack(document)[result.size - 1 - at])
+  }
+
+  claim every step in result { step.is_shared() == @links.has(step.action) }
+
   var steps = List<Step<Doc>>()
   for entry in reverse @stack(document) { steps.push(@step_of(document, entry)) }
   steps
@@ -183,6 +201,10 @@ pub fn History.plan_undo(self, document: Doc) -> Plan<Doc>? {
   claim (result is none) == @stack(document).is_empty()
   claim if result is some(plan) {
     plan.document == document and @is_plan_for(document, plan.steps)
+  }
+
+  claim if result is some(plan) {
+    every step in plan.steps { step.is_shared() == @links.has(step.action) }
   }
 
   if @stack(document).is_empty() { return none }
@@ -336,6 +358,7 @@ fn id_after(action: ActionId) -> ActionId {
 
 fn History.stack(self, document: Doc) -> [Entry<Change>] {
   from self
+  claim identical(result, list_at(@stacks, document))
 
   if @stacks.get(document) is some(stack) { stack } else { [] }
 }
