@@ -218,6 +218,15 @@ pub fn History.refusal(self, plan: Plan<Doc>) -> Refusal<Doc>? {
     not @stack(plan.document).is_empty() and @is_plan_for(plan.document, plan.steps)
   }
 
+  // The reason is the first that applies, and it lists just what's in the way.
+  claim (result is some(:stale)) == (@plan_undo(plan.document) != plan)
+  claim if result is some(:must_split(actions)) { lists_incomplete(actions, plan.steps) }
+  claim if result is some(:closed(documents)) {
+    documents.size > 0
+      and @lists_closed(documents, plan.steps)
+      and every step in plan.steps { step.forgotten.is_empty() }
+  }
+
   // Planning again costs no more than the undo, and lets a plan outlive edits that don't affect it.
   if @plan_undo(plan.document) != plan { return :stale }
 
@@ -225,14 +234,32 @@ pub fn History.refusal(self, plan: Plan<Doc>) -> Refusal<Doc>? {
   incomplete = plan.steps.filter(step => not step.forgotten.is_empty())
   if not incomplete.is_empty() { return :must_split(incomplete.map(step => step.action)) }
 
+  closed = @closed_in(plan.steps)
+  prove if closed.size > 0 { closed.has(closed[0]) }
+  if closed.is_empty() { none } else { :closed(closed) }
+}
+
+fn History.closed_in(self, steps: [Step<Doc>]) -> List<Doc> {
+  claim @lists_closed(result, steps)
+
   var closed = Set<Doc>()
-  for step in plan.steps {
-    for document in step.documents {
+  for done, step in steps {
+    invariant every other: Doc {
+      closed.has(other) == (@closed.has(other) and touches(steps[..done], other))
+    }
+
+    for at, document in step.documents {
+      invariant every other: Doc {
+        closed.has(other)
+          == (@closed.has(other)
+            and (touches(steps[..done], other) or step.documents[..at].has(other)))
+      }
+
       if @is_closed(document) { closed.add(document) }
     }
   }
 
-  if closed.is_empty() { none } else { :closed(closed.keys()) }
+  closed.keys()
 }
 
 // Takes an approved plan's steps out of the history, and returns their changes for you to revert.
@@ -241,6 +268,7 @@ pub fn History.undo(edit self, plan: Plan<Doc>) -> Map<Doc, List<Change>> fails 
   spec before = old self
 
   claim fails == (before.refusal(plan) is not none)
+  claim if fails reason { before.refusal(plan) == reason }
   claim if fails { identical(self, before) }
   claim identical(@closed, before.closed) and @next_action == before.next_action
 
@@ -258,6 +286,11 @@ pub fn History.undo(edit self, plan: Plan<Doc>) -> Map<Doc, List<Change>> fails 
     every document: Doc {
       is_rolled_back(before.stack(document), @stack(document), list_at(result, document))
     }
+  }
+
+  // No other document is named, since a caller may open or save each one that is.
+  claim if succeeds {
+    every document, _ in result { @stack(document).size < before.stack(document).size }
   }
 
   // A shared step is either still shared by all its documents, or undone in every one that it

@@ -14,6 +14,7 @@ fn History.remove_above(edit self, cut: Map<Doc, Size>) -> Map<Doc, List<Change>
       and is_rolled_back(before.stack(document), @stack(document), list_at(result, document))
   }
 
+  claim every document, _ in result { cut.has(document) }
   claim every action, link in @links { identical(before.links.get(action), some(link)) }
   claim every action, link in before.links { @links.has(action) or undoes_all(cut, link) }
 

@@ -145,6 +145,25 @@ spec fn History.is_unblocked(self, steps: [Step<Doc>]) -> Bool {
   }
 }
 
+// These are the actions of the steps that have lost a document, and there's at least one.
+spec fn lists_incomplete<Doc: Key + Copy + Owned>(actions: [ActionId], steps: [Step<Doc>]) -> Bool {
+  actions.size > 0 and every action: ActionId {
+    actions.has(action) == any step in steps { step.action == action and step.forgotten.size > 0 }
+  }
+}
+
+// These are the closed documents that the steps touch, each once.
+spec fn History.lists_closed(self, documents: [Doc], steps: [Step<Doc>]) -> Bool {
+  (every later, document in documents { not documents[..later].has(document) })
+    and every document: Doc {
+      documents.has(document) == (@closed.has(document) and touches(steps, document))
+    }
+}
+
+spec fn touches<Doc: Key + Copy + Owned>(steps: [Step<Doc>], document: Doc) -> Bool {
+  any step in steps { step.documents.has(document) }
+}
+
 // The stack lost entries only from its end, and `undone` has all their changes, in reverse order.
 spec fn is_rolled_back<Change: Owned>(
   before: [Entry<Change>],
