@@ -146,6 +146,9 @@ fn Session.run(edit self, call: Call) {
     expect @history.latest(document) == steps.first()
     expect @history.is_closed(document) == @model.closed.has(document)
   }
+
+  // Few plans are ever approved, so this is what finds one that went stale for no reason.
+  for proposal in @proposals.last_items(6) { @check_refusal(proposal) }
 }
 
 fn recent<T: Copy>(items: [T], pick: u8) -> T? {
@@ -182,7 +185,7 @@ fn Model.refusal(self, proposal: Proposal) -> Refusal<Int>? {
   if closed.size > 0 { :closed(closed.sorted()) } else { none }
 }
 
-fn Session.approve(edit self, proposal: Proposal) {
+fn Session.check_refusal(self, proposal: Proposal) -> ignorable Refusal<Int>? {
   refusal = @history.refusal(proposal.plan)
   sorted: Refusal<Int>? = if refusal is some(:closed(documents)) {
     :closed(documents.sorted())
@@ -191,7 +194,11 @@ fn Session.approve(edit self, proposal: Proposal) {
   }
 
   expect sorted == @model.refusal(proposal)
+  refusal
+}
 
+fn Session.approve(edit self, proposal: Proposal) {
+  refusal = @check_refusal(proposal)
   undone = @history.undo(proposal.plan) catch failure {
     expect refusal == failure
     return

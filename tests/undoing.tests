@@ -39,6 +39,33 @@ test "a plan outlives work in other documents" {
   expect reverted(history.undo(approved)) == "a=rename b=rename"
 }
 
+type Work = record | share | undo | split | close | forget
+
+// Plans are compared in order, so nothing elsewhere may reorder a step's documents or its pieces.
+test "a plan with wide and split steps outlives any work in other documents" {
+  var history = history_of("first:x second:y")
+  older = act(edit history, "older", "xdcba")
+  act(edit history, "rename", "acbd")
+  history.split(act(edit history, "move", "dxbc"))
+  act(edit history, "extract", "cdb")
+  approved = plan(history, "a")
+  for _ in 0..2 {
+    match each(Work.all) {
+      :record => history.record("type", "z", "type")
+      :share => act(edit history, "inline", "yxz")
+      :undo => if history.plan_undo("y") is some(other) { _ = history.undo(other) }
+      :split => history.split(older) catch _ {}
+      :close => history.close("z")
+      :forget => history.forget(each("x", "y"))
+    }
+
+    expect history.plan_undo("a") == approved
+  }
+
+  expect reverted(history.undo(approved))
+    == "a=rename b=extract,move,rename c=extract,move,rename d=extract,move,rename"
+}
+
 test "a plan can't be used twice, even on a step that looks the same" {
   var history = history_of("type:a type:a")
   approved = plan(history, "a")
@@ -61,6 +88,19 @@ test "a plan can't be edited to leave a step out" {
   steps = plan(history, "a").steps
   expect history.undo(Plan<Text> { document: "a", steps: steps[each(1, 2)..] }) fails :stale
   expect planned(history, "a") == "type:b rename:ab"
+}
+
+test "a plan can't be edited to show the user something else" {
+  var history = history_of("rename:ab type:b")
+  var edited = plan(history, "a")
+  match each(0..4) {
+    0 => edited.steps[1].label = "format"
+    1 => edited.steps[1].documents = ["a"]
+    2 => edited.steps.reverse()
+    else => edited.steps.insert(0, edited.steps[0])
+  }
+
+  expect history.undo(edited) fails :stale
 }
 
 unique type Snapshot { size: Int }
