@@ -26,6 +26,20 @@ fn old_steps() -> Bool {
   history.latest(0) is none and history.steps(1).size == size
 }
 
+// Each undo has many documents and shared steps around it, which it shouldn't look at.
+fn many_pairs() -> Bool {
+  var history = Edits.new()
+  for pair in 0..size / 2 {
+    history.record_shared("move", [(2 * pair, 0), (2 * pair + 1, 1)])
+  }
+
+  for pair in 0..size / 2 {
+    if undo_in(edit history, 2 * pair)[2 * pair + 1] != [1] { return false }
+  }
+
+  history.latest(size - 1) is none
+}
+
 // Each document shares a step with the next, so undoing the first forces them all.
 fn long_chain() -> Bool {
   var history = Edits.new()
@@ -43,6 +57,15 @@ fn wide_step() -> Bool {
   for document in 1..size { history.record("type", document, 1) }
   undone = undo_in(edit history, 0)
   undone.size == size and undone[0] == [0] and undone[size - 1] == [1, 0]
+}
+
+// All but one of the plan's steps have the same action.
+fn many_pieces() -> Bool {
+  var history = Edits.new()
+  history.record_shared("rename", change_all(size))
+  history.split(history.record_shared("move", change_all(size)[1..]))
+  plan = history.plan_undo(0) else return false
+  plan.steps.size == size and history.undo(plan).size == size
 }
 
 fn wide_step_closed_and_forgotten() -> Bool {
@@ -63,7 +86,9 @@ fn report(name: Str, start: MonotonicTime, is_right: Bool) {
 
 fn main() {
   report("old steps", Clock.monotonic(), old_steps())
+  report("many pairs", Clock.monotonic(), many_pairs())
   report("long chain", Clock.monotonic(), long_chain())
   report("wide step", Clock.monotonic(), wide_step())
+  report("many pieces", Clock.monotonic(), many_pieces())
   report("closed and forgotten", Clock.monotonic(), wide_step_closed_and_forgotten())
 }
