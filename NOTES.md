@@ -18,5 +18,5 @@
 - A step can be recorded in a closed document, which stays closed.
 - A document is open until it's closed, and closes aren't counted: one `reopen` undoes any number.
 - A forgotten document's name starts again, open and empty, and isn't tied to the steps that it used to share.
-- The pieces of a split step keep its action id and label, and can't be joined again. If a plan has several, they're in no particular order.
+- The pieces of a split step keep its action id and label, and can't be joined again. If a plan has several, they're in the order that the action first changed their documents.
 - A plan that could be refused for several reasons gets the first of `:stale`, `:must_split` and `:closed`.

@@ -52,8 +52,9 @@ NotShared is Shown {
   fn text(self) -> Text { "action {Int(@action)} has no shared step to split" }
 }
 
-// What one step did to one document. The changes are in the order that they were made.
-type Entry<Change: Owned> { action: ActionId, label: Text, changes: List<Change> }
+// What one step did to one document. The changes are in the order that they were made. `piece`
+// numbers an action's entries, in the order that it first changed their documents.
+type Entry<Change: Owned> { action: ActionId, piece: Size, label: Text, changes: List<Change> }
 
 // Ties a shared step's entries together, by saying where it is in each document's stack. A stack
 // only changes at its end, so an entry never moves.
@@ -96,7 +97,7 @@ pub fn History.record(
 
   action = @next_action
   @next_action = id_after(action)
-  @stacks.get_or_insert(document, []).push(Entry { action, label, changes: [change] })
+  @stacks.get_or_insert(document, []).push(Entry { action, piece: 0, label, changes: [change] })
   action
 }
 
@@ -161,8 +162,9 @@ pub fn History.record_shared(
     if positions.get(document) is some(position) {
       stack[position].changes.push(change)
     } else {
+      piece = positions.size
       positions[document] = stack.size
-      stack.push(Entry { action, label, changes: [change] })
+      stack.push(Entry { action, piece, label, changes: [change] })
     }
   }
 

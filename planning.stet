@@ -81,6 +81,15 @@ fn add_places<Doc: Key + Copy + Owned>(edit pending: List<(Doc, Size)>, link: Li
   for document, position in link.positions { pending.push((document, position)) }
 }
 
+// Where one of a step's entries is, along with what decides the step's turn in a plan.
+data Place<Doc: Key + Copy + Owned> { action: ActionId, piece: Size, document: Doc, at: Size }
+
+// Ties are broken by what was recorded, and not by how the search went, since a plan whose order
+// changed would be stale.
+fn goes_first<Doc: Key + Copy + Owned>(one: Place<Doc>, other: Place<Doc>) -> Bool {
+  one.action > other.action or (one.action == other.action and one.piece < other.piece)
+}
+
 // Returns the steps that a cut undoes, newest first.
 fn History.steps_above(self, cut: Map<Doc, Size>) -> List<Step<Doc>> {
   proved require @is_inside(cut)
@@ -88,24 +97,51 @@ fn History.steps_above(self, cut: Map<Doc, Size>) -> List<Step<Doc>> {
   claim every step in result { @is_above(cut, step) }
   claim is_newest_first(result)
 
-  var steps = List<Step<Doc>>(), listed = Set<ActionId>()
+  var places = @places_above(cut), steps = List<Step<Doc>>()
+  places.sort_with(goes_first)
+  steps.reserve(places.size)
+  for done, place in places {
+    invariant steps.size == done
+    invariant every at, step in steps {
+      @describes(step, places[at].document, @stack(places[at].document)[places[at].at])
+    }
+
+    steps.push(@step_of(place.document, @stack(place.document)[place.at]))
+  }
+
+  steps
+}
+
+// Returns one place for each step that a cut undoes.
+fn History.places_above(self, cut: Map<Doc, Size>) -> List<Place<Doc>> {
+  proved require @is_inside(cut)
+  claim every place in result { @is_place_above(cut, place) }
+  claim every document, kept in cut { @has_places(result, document, kept, @stack(document).size) }
+
+  var places = List<Place<Doc>>(), listed = Set<ActionId>()
   for document, kept in cut {
-    invariant every step in steps { @is_above(cut, step) }
-    invariant every action in listed { @links.has(action) and has_action(steps, action) }
+    invariant every place in places { @is_place_above(cut, place) }
+    invariant every action in listed {
+      any place in places { place.action == action }
+    }
 
-    spec before = steps
-    for at in kept..@stack(document).size {
-      invariant every action in listed { @links.has(action) and has_action(steps, action) }
-      invariant before.is_prefix_of(steps)
-      invariant @lists_range(steps, document, kept, at)
+    spec before = places
+    stack = @stack(document)
+    for at in kept..stack.size {
+      invariant every place in places { @is_place_above(cut, place) }
+      invariant every action in listed {
+        any place in places { place.action == action }
+      }
 
-      entry = @stack(document)[at]
+      invariant before.is_prefix_of(places)
+      invariant @has_places(places, document, kept, at)
+
+      entry = stack[at]
       if not @links.has(entry.action) or listed.add(entry.action) {
-        steps.push(@step_of(document, entry))
+        places.push(Place { action: entry.action, piece: entry.piece, document, at })
       }
     }
   }
 
-  steps.sort_with((one, other) => one.action > other.action)
-  steps
+  places
 }

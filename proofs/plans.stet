@@ -16,8 +16,27 @@ spec fn History.lists_range(self, steps: [Step<Doc>], document: Doc, start: Int,
   every at in start..end { @lists(steps, document, at) }
 }
 
-spec fn has_action<Doc: Key + Copy + Owned>(steps: [Step<Doc>], action: ActionId) -> Bool {
-  any step in steps { step.action == action }
+spec fn History.is_place_above(self, cut: Map<Doc, Size>, place: Place<Doc>) -> Bool {
+  undoes(cut, place.document, place.at)
+    and place.at < @stack(place.document).size
+    and @stack(place.document)[place.at].action == place.action
+    and @stack(place.document)[place.at].piece == place.piece
+}
+
+// Each entry in this range has a place of its own, or is part of a shared step that has one.
+spec fn History.has_places(
+  self,
+  places: [Place<Doc>],
+  document: Doc,
+  start: Int,
+  end: Int,
+) -> Bool {
+  every at in start..end {
+    0 <= at < @stack(document).size and any place in places {
+      place.action == @stack(document)[at].action
+        and (@links.has(place.action) or place.document == document)
+    }
+  }
 }
 
 spec fn History.is_above(self, cut: Map<Doc, Size>, step: Step<Doc>) -> Bool {

@@ -171,8 +171,7 @@ fn Session.propose(self, document: Int) -> Proposal? {
   found = @history.plan_undo(document)
   expect (found is none) == steps.is_empty()
   plan = try found
-  expect summaries(plan.steps).sorted() == steps.map(step => step.summary()).sorted()
-  expect summaries(plan.steps).last() == steps[0].summary()
+  expect summaries(plan.steps) == steps.reversed().map(step => step.summary())
   Proposal { plan, steps }
 }
 

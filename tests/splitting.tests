@@ -20,11 +20,15 @@ test "splitting a step that's in the way spares its other documents" {
 test "two pieces of a split step can both be in the way" {
   var history = history_of("rename:abc")
   history.split(act(edit history, "move", "bcd"))
-
-  // Neither piece is in the other's way, so they may come in either order.
-  expect planned(history, "a") is "move:b move:c rename:abc" | "move:c move:b rename:abc"
+  expect planned(history, "a") == "move:b move:c rename:abc"
   expect undo_in(edit history, "a") == "a=rename b=move,rename c=move,rename"
   expect outline(history.steps("d")) == "move:d"
+}
+
+test "pieces are in the order that their documents were first changed, however they're reached" {
+  var history = history_of("rename:{each("abcd", "adcb", "cabd")}")
+  history.split(act(edit history, "move", "cxdcb"))
+  expect planned(history, "a").starts_with("move:c move:d move:b rename:")
 }
 
 test "a plan from before a split is stale" {
