@@ -70,7 +70,7 @@ pub type History<Doc: Key + Copy + Owned, Change: Owned> {
   claim every action, _ in @links { action < @next_action }
   claim links_find_entries(@links, @stacks)
   claim links_miss_nothing(@links, @stacks)
-  claim labels_agree(@stacks)
+  claim entries_agree(@stacks)
   claim every _, link in @links { not link.positions.is_empty() }
   claim every _, link in @links { link.positions.size + link.forgotten.size > 1 }
 
@@ -144,7 +144,7 @@ pub fn History.record_shared(
       any made in old changes { made.0 == other }
     }
 
-    invariant is_in_order(@stacks, @next_action) and labels_agree(@stacks)
+    invariant is_in_order(@stacks, @next_action) and entries_agree(@stacks)
     invariant links_find_entries(@links, @stacks) and links_miss_nothing(@links, @stacks)
     invariant every other, at in positions {
       @stacks.get(other) is some(entries)
@@ -154,7 +154,9 @@ pub fn History.record_shared(
 
     invariant every other, entries in @stacks {
       every at, entry in entries {
-        if entry.action == action { positions.get(other) == at and entry.label == label }
+        if entry.action == action {
+          positions.get(other) == at and entry.label == label and entry.piece < positions.size
+        }
       }
     }
 

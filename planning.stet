@@ -95,10 +95,16 @@ fn History.steps_above(self, cut: Map<Doc, Size>) -> List<Step<Doc>> {
   proved require @is_inside(cut)
   claim every document, kept in cut { @lists_range(result, document, kept, @stack(document).size) }
   claim every step in result { @is_above(cut, step) }
-  claim is_newest_first(result)
+  claim is_newest_first(result) and @is_in_turn(result)
+  claim has_no_repeats(result)
 
   var places = @places_above(cut), steps = List<Step<Doc>>()
   places.sort_with(goes_first)
+  prove @are_distinct(places)
+  prove every later in 0..places.size {
+    every earlier in 0..later { goes_first(places[earlier], places[later]) }
+  }
+
   steps.reserve(places.size)
   for done, place in places {
     invariant steps.size == done
@@ -109,6 +115,11 @@ fn History.steps_above(self, cut: Map<Doc, Size>) -> List<Step<Doc>> {
     steps.push(@step_of(place.document, @stack(place.document)[place.at]))
   }
 
+  prove every at, step in steps {
+    step.action == places[at].action
+      and (@links.has(step.action) or step.documents[0] == places[at].document)
+  }
+
   steps
 }
 
@@ -116,10 +127,14 @@ fn History.steps_above(self, cut: Map<Doc, Size>) -> List<Step<Doc>> {
 fn History.places_above(self, cut: Map<Doc, Size>) -> List<Place<Doc>> {
   proved require @is_inside(cut)
   claim every place in result { @is_place_above(cut, place) }
+  claim @are_distinct(result)
   claim every document, kept in cut { @has_places(result, document, kept, @stack(document).size) }
 
   var places = List<Place<Doc>>(), listed = Set<ActionId>()
   for document, kept in cut {
+    invariant @are_distinct(places)
+    invariant every place in places { not _rest.has(place.document) }
+    invariant every place in places { listed.has(place.action) or not @links.has(place.action) }
     invariant every place in places { @is_place_above(cut, place) }
     invariant every action in listed {
       any place in places { place.action == action }
@@ -134,6 +149,12 @@ fn History.places_above(self, cut: Map<Doc, Size>) -> List<Place<Doc>> {
       }
 
       invariant before.is_prefix_of(places)
+      invariant @are_distinct(places)
+      invariant every place in places[before.size..] {
+        place.document == document and place.at < at
+      }
+
+      invariant every place in places { listed.has(place.action) or not @links.has(place.action) }
       invariant @has_places(places, document, kept, at)
 
       entry = stack[at]

@@ -39,15 +39,18 @@ spec fn links_miss_nothing<Doc: Key + Copy + Owned, Change: Owned>(
   }
 }
 
-// An action has the same label in each of its documents.
-spec fn labels_agree<Doc: Key + Copy + Owned, Change: Owned>(
+// An action's entries have the same label, and each has its own piece number.
+spec fn entries_agree<Doc: Key + Copy + Owned, Change: Owned>(
   stacks: Map<Doc, List<Entry<Change>>>,
 ) -> Bool {
-  every _, one_stack in stacks {
-    every _, other_stack in stacks {
+  every one_document, one_stack in stacks {
+    every other_document, other_stack in stacks {
       every one in one_stack {
         every other in other_stack {
-          if one.action == other.action { one.label == other.label }
+          if one.action == other.action {
+            one.label == other.label
+              and (one.piece != other.piece or one_document == other_document)
+          }
         }
       }
     }
@@ -118,6 +121,35 @@ spec fn is_newest_first<Doc: Key + Copy + Owned>(steps: [Step<Doc>]) -> Bool {
   every at in 1..steps.size { steps[at - 1].action >= steps[at].action }
 }
 
+// The first step is newer, or else they're pieces of one action and its piece number is lower.
+spec fn History.comes_before(self, one: Step<Doc>, other: Step<Doc>) -> Bool {
+  one.action > other.action
+    or (one.action == other.action and every one_document, one_stack in @stacks {
+      every other_document, other_stack in @stacks {
+        every one_entry in one_stack {
+          every other_entry in other_stack {
+            if @describes(one, one_document, one_entry)
+                and @describes(other, other_document, other_entry) {
+              one_entry.piece < other_entry.piece
+            }
+          }
+        }
+      }
+    })
+}
+
+spec fn History.is_in_turn(self, steps: [Step<Doc>]) -> Bool {
+  every later in 0..steps.size {
+    every earlier in 0..later { @comes_before(steps[earlier], steps[later]) }
+  }
+}
+
+spec fn has_no_repeats<Item: Exact + Equal>(items: [Item]) -> Bool {
+  every later in 0..items.size {
+    every earlier in 0..later { items[earlier] != items[later] }
+  }
+}
+
 // The step is in the history, and there's no legal way to undo the request that keeps it.
 spec fn History.is_forced_step(self, requested: Doc, step: Step<Doc>) -> Bool {
   any document, stack in @stacks {
@@ -127,9 +159,11 @@ spec fn History.is_forced_step(self, requested: Doc, step: Step<Doc>) -> Bool {
   }
 }
 
-// These are the steps that the request forces, all of them and no others.
+// These are the steps that the request forces, all of them and no others, each once.
 spec fn History.is_plan_for(self, requested: Doc, steps: [Step<Doc>]) -> Bool {
   is_newest_first(steps)
+    and @is_in_turn(steps)
+    and has_no_repeats(steps)
     and (every step in steps { @is_forced_step(requested, step) })
     and every document, stack in @stacks {
       every at in 0..stack.size {
@@ -154,10 +188,9 @@ spec fn lists_incomplete<Doc: Key + Copy + Owned>(actions: [ActionId], steps: [S
 
 // These are the closed documents that the steps touch, each once.
 spec fn History.lists_closed(self, documents: [Doc], steps: [Step<Doc>]) -> Bool {
-  (every later, document in documents { not documents[..later].has(document) })
-    and every document: Doc {
-      documents.has(document) == (@closed.has(document) and touches(steps, document))
-    }
+  has_no_repeats(documents) and every document: Doc {
+    documents.has(document) == (@closed.has(document) and touches(steps, document))
+  }
 }
 
 spec fn touches<Doc: Key + Copy + Owned>(steps: [Step<Doc>], document: Doc) -> Bool {

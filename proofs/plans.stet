@@ -23,6 +23,17 @@ spec fn History.is_place_above(self, cut: Map<Doc, Size>, place: Place<Doc>) -> 
     and @stack(place.document)[place.at].piece == place.piece
 }
 
+// No two of the places are in the same step.
+spec fn History.are_distinct(self, places: [Place<Doc>]) -> Bool {
+  every later, one in places {
+    every earlier in 0..later {
+      if one.action == places[earlier].action {
+        not @links.has(one.action) and one.document != places[earlier].document
+      }
+    }
+  }
+}
+
 // Each entry in this range has a place of its own, or is part of a shared step that has one.
 spec fn History.has_places(
   self,
