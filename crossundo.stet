@@ -212,7 +212,11 @@ pub fn History.plan_undo(self, document: Doc) -> Plan<Doc>? {
   }
 
   if @stack(document).is_empty() { return none }
-  Plan { document, steps: @steps_above(@cut_for(document)) }
+  cut = @cut_for(document)
+  steps = @steps_above(cut)
+  proof steps_are_forced(self, document, steps, cut)
+  proof requested_is_last(self, document, steps, cut)
+  Plan { document, steps }
 }
 
 // Says why `undo` would refuse this plan now, or returns none if it wouldn't.

@@ -13,6 +13,7 @@ fn History.cut_for(self, document: Doc) -> Map<Doc, Size> {
   claim @is_inside(result)
   claim @can_undo(document, result)
   claim @is_forced(document, result)
+  claim every other, kept in result { @is_no_older(document, other, kept) }
 
   var cut = Map<Doc, Size>(), followed = Set<ActionId>()
   var pending: List<(Doc, Size)> = [(document, @stack(document).size - 1)]
@@ -25,6 +26,8 @@ fn History.cut_for(self, document: Doc) -> Map<Doc, Size> {
     invariant every place in pending { place.1 < @stack(place.0).size }
     invariant @is_forced(document, cut)
     invariant every place in pending { @is_forced_at(document, place.0, place.1) }
+    invariant every other, kept in cut { @is_no_older(document, other, kept) }
+    invariant every place in pending { @is_no_older(document, place.0, place.1) }
     invariant is_covered(cut, pending, document, @stack(document).size - 1)
     invariant every action, link in @links {
       if followed.has(action) {
@@ -48,6 +51,7 @@ fn History.cut_for(self, document: Doc) -> Map<Doc, Size> {
       invariant every place in pending_before { pending.has(place) }
       invariant every place in pending { place.1 < @stack(place.0).size }
       invariant every place in pending { @is_forced_at(document, place.0, place.1) }
+      invariant every place in pending { @is_no_older(document, place.0, place.1) }
       invariant every action, link in @links {
         if followed.has(action) {
           every other, other_at in link.positions { is_covered(cut, pending, other, other_at) }

@@ -159,11 +159,19 @@ spec fn History.is_forced_step(self, requested: Doc, step: Step<Doc>) -> Bool {
   }
 }
 
+// The last step is the requested document's latest.
+spec fn History.ends_with_request(self, requested: Doc, steps: [Step<Doc>]) -> Bool {
+  steps.last() is some(step)
+    and @stack(requested).last() is some(entry)
+    and @describes(step, requested, entry)
+}
+
 // These are the steps that the request forces, all of them and no others, each once.
 spec fn History.is_plan_for(self, requested: Doc, steps: [Step<Doc>]) -> Bool {
   is_newest_first(steps)
     and @is_in_turn(steps)
     and has_no_repeats(steps)
+    and @ends_with_request(requested, steps)
     and (every step in steps { @is_forced_step(requested, step) })
     and every document, stack in @stacks {
       every at in 0..stack.size {

@@ -12,6 +12,14 @@ spec fn is_covered<Doc: Key + Copy + Owned>(
   undoes(cut, document, position) or pending.has((document, position))
 }
 
+// The entry is part of the requested step, or of a newer one. So it's never another piece of it.
+spec fn History.is_no_older(self, requested: Doc, document: Doc, at: Int) -> Bool {
+  latest = @stack(requested).last() else return false
+  entry = @stack(document).get(at) else return false
+  entry.action > latest.action
+    or (entry.action == latest.action and (@links.has(entry.action) or document == requested))
+}
+
 spec fn History.lists_range(self, steps: [Step<Doc>], document: Doc, start: Int, end: Int) -> Bool {
   every at in start..end { @lists(steps, document, at) }
 }
@@ -53,6 +61,40 @@ spec fn History.has_places(
 spec fn History.is_above(self, cut: Map<Doc, Size>, step: Step<Doc>) -> Bool {
   any document, kept in cut {
     any at in kept..@stack(document).size { @describes(step, document, @stack(document)[at]) }
+  }
+}
+
+// A cut that has to reach an entry has to take those above it too.
+proof fn steps_are_forced<Doc: Key + Copy + Owned, Change: Owned>(
+  history: History<Doc, Change>,
+  requested: Doc,
+  steps: [Step<Doc>],
+  cut: Map<Doc, Size>,
+) {
+  require history.is_forced(requested, cut), every step in steps { history.is_above(cut, step) }
+  claim every step in steps { history.is_forced_step(requested, step) }
+
+  prove every document, kept in cut {
+    every at in kept..history.stack(document).size { history.is_forced_at(requested, document, at) }
+  }
+}
+
+// The requested step is older than all the others, so sorting puts it last.
+proof fn requested_is_last<Doc: Key + Copy + Owned, Change: Owned>(
+  history: History<Doc, Change>,
+  requested: Doc,
+  steps: [Step<Doc>],
+  cut: Map<Doc, Size>,
+) {
+  require history.lists(steps, requested, history.stack(requested).size - 1)
+  require every document, kept in cut { history.is_no_older(requested, document, kept) }
+  require every step in steps { history.is_above(cut, step) }
+  require history.is_in_turn(steps)
+  claim history.ends_with_request(requested, steps)
+
+  spec latest = history.stack(requested)[history.stack(requested).size - 1]
+  prove every step in steps {
+    step.action > latest.action or history.describes(step, requested, latest)
   }
 }
 
