@@ -5,7 +5,7 @@
 
 pub module
 
-part planning, removing, rules, proofs/plans
+part planning, removing, rules, laws, proofs/plans, proofs/unrelated
 
 // A panic partway through an undo would leave a shared step half undone.
 must only panic explicitly
@@ -296,7 +296,11 @@ pub fn History.undo(edit self, plan: Plan<Doc>) -> Map<Doc, List<Change>> fails 
     }
   }
 
-  // No other document is named, since a caller may open or save each one that is.
+  // No other document changes or is named, since a caller may open or save each one that is.
+  claim every document: Doc {
+    touches(plan.steps, document) or identical(@stack(document), before.stack(document))
+  }
+
   claim if succeeds {
     every document, _ in result { @stack(document).size < before.stack(document).size }
   }
@@ -319,6 +323,8 @@ pub fn History.undo(edit self, plan: Plan<Doc>) -> Map<Doc, List<Change>> fails 
   cut = @cut_for(plan.document)
   proof plan_matches_cut(self, plan.document, plan.steps, cut)
   proof cut_is_unblocked(self, plan.steps, cut)
+  prove every document, kept in cut { @lists(plan.steps, document, kept) }
+  proof cut_is_touched(self, plan.steps, cut)
   @remove_above(cut)
 }
 
@@ -373,6 +379,9 @@ pub fn History.forget(edit self, document: Doc) {
   // A shared step stays shared in its other documents, and remembers each one that it has lost.
   claim every action, _ in @links { (old @links).has(action) }
   claim every action, was in old @links { remembers(@links.get(action), was, document) }
+  claim every action, was in old @links {
+    was.positions.has(document) or identical(@links.get(action), some(was))
+  }
 
   @closed.swap_remove(document)
   stack = @stacks.swap_remove(document) else return

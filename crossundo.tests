@@ -9,3 +9,11 @@ test "nothing is kept once every document is forgotten" {
   for document in 0..=3 { history.forget(document) }
   expect history.stacks.is_empty() and history.links.is_empty() and history.closed.is_empty()
 }
+
+test "the law in laws.stet tells related work from the rest" {
+  var history = History<Int, Int>.new()
+  history.record_shared("rename", [(1, 0), (2, 0)])
+  plan = try history.plan_undo(1)
+  expect not is_stale_after(edit history, plan, :record("type", 3, 0))
+  expect is_stale_after(edit history, plan, :record("type", 2, 0))
+}

@@ -98,6 +98,35 @@ proof fn requested_is_last<Doc: Key + Copy + Owned, Change: Owned>(
   }
 }
 
+// A step names the document of each of its entries.
+proof fn steps_name_documents<Doc: Key + Copy + Owned, Change: Owned>(
+  history: History<Doc, Change>,
+  steps: [Step<Doc>],
+) {
+  claim every step in steps {
+    every document, stack in history.stacks {
+      every entry in stack {
+        if history.describes(step, document, entry) { step.documents.has(document) }
+      }
+    }
+  }
+
+  prove every _, link in history.links {
+    every document, _ in link.positions { link.positions.keys().has(document) }
+  }
+}
+
+proof fn cut_is_touched<Doc: Key + Copy + Owned, Change: Owned>(
+  history: History<Doc, Change>,
+  steps: [Step<Doc>],
+  cut: Map<Doc, Size>,
+) {
+  require every document, kept in cut { history.lists(steps, document, kept) }
+  claim every document, _ in cut { touches(steps, document) }
+
+  steps_name_documents(history, steps)
+}
+
 // A whole cut treats all the entries of one step alike.
 proof fn step_is_cut<Doc: Key + Copy + Owned, Change: Owned>(
   history: History<Doc, Change>,
