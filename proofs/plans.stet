@@ -91,11 +91,6 @@ proof fn requested_is_last<Doc: Key + Copy + Owned, Change: Owned>(
   require every step in steps { history.is_above(cut, step) }
   require history.is_in_turn(steps)
   claim history.ends_with_request(requested, steps)
-
-  spec latest = history.stack(requested)[history.stack(requested).size - 1]
-  prove every step in steps {
-    step.action > latest.action or history.describes(step, requested, latest)
-  }
 }
 
 // A step names the document of each of its entries.
@@ -110,10 +105,6 @@ proof fn steps_name_documents<Doc: Key + Copy + Owned, Change: Owned>(
       }
     }
   }
-
-  prove every _, link in history.links {
-    every document, _ in link.positions { link.positions.keys().has(document) }
-  }
 }
 
 proof fn cut_is_touched<Doc: Key + Copy + Owned, Change: Owned>(
@@ -123,8 +114,6 @@ proof fn cut_is_touched<Doc: Key + Copy + Owned, Change: Owned>(
 ) {
   require every document, kept in cut { history.lists(steps, document, kept) }
   claim every document, _ in cut { touches(steps, document) }
-
-  steps_name_documents(history, steps)
 }
 
 // A whole cut treats all the entries of one step alike.

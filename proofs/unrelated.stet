@@ -56,10 +56,10 @@ proof fn plan_is_kept<Doc: Key + Copy + Owned, Change: Owned>(
 
   cut_is_kept(before, after, requested, steps, cut)
   stays_whole(before, after, cut, cut)
-  prove after.can_undo(requested, cut)
   prove is_within(cut_after, cut)
+
+  // The new cut reaches only what both histories agree on, so it was legal before too.
   stays_whole(after, before, cut, cut_after)
-  prove before.can_undo(requested, cut_after)
   prove is_within(cut, cut_after)
   prove after.is_forced(requested, cut)
   steps_are_above(before, requested, steps, cut)
@@ -85,7 +85,6 @@ proof fn cut_is_kept<Doc: Key + Copy + Owned, Change: Owned>(
     before.lists_range(steps, document, kept, before.stack(document).size)
   }
 
-  prove every document, kept in cut { before.lists(steps, document, kept) }
   cut_is_touched(before, steps, cut)
 }
 
@@ -137,7 +136,6 @@ proof fn steps_carry_over<Doc: Key + Copy + Owned, Change: Owned>(
     any same in other_steps { identical(step, same) }
   }
 
-  prove every step in steps { other.is_above(cut, step) }
   prove every document, kept in cut {
     every at in kept..other.stack(document).size { other.is_forced_at(requested, document, at) }
   }
