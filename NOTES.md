@@ -12,6 +12,8 @@
 4. What's undone is exactly what I approved. If that's no longer the right plan, nothing is undone.
 5. Nothing is undone in a closed document.
 6. No change of mine is lost or undone twice. It stays in the history until undo hands it back, or I have its document forgotten.
+7. A plan shows each step once, under the label that I gave it, and ends with the step that I asked to undo.
+8. Work in documents that a plan doesn't touch never makes me approve it again.
 
 ## Other rules
 - An action that changed nothing records no step, and one whose changes are all in one document is local.
@@ -19,4 +21,5 @@
 - A document is open until it's closed, and closes aren't counted: one `reopen` undoes any number.
 - A forgotten document's name starts again, open and empty, and isn't tied to the steps that it used to share.
 - The pieces of a split step keep its action id and label, and can't be joined again. If a plan has several, they're in the order that the action first changed their documents.
-- A plan that could be refused for several reasons gets the first of `:stale`, `:must_split` and `:closed`.
+- A step's documents are in no promised order, but it only changes when one of them is forgotten.
+- `:must_split` lists its actions newest first.
