@@ -1,5 +1,5 @@
 #!/bin/sh
-# Adds the package to a new project as README.md says to, and releases a program that uses it.
+# Adds the package to a new project as README.md says to, and releases programs that use it.
 # A release proves the package's guards again, and assumes less than a proof in this folder does.
 set -eu
 
@@ -12,12 +12,24 @@ readme_block() {
   sed -n "/^\`\`\`$1\$/,/^\`\`\`\$/p" "$package/README.md" | sed '1d;$d'
 }
 
+# Releases src/main.stet, and compares what it prints with standard input.
+release_and_expect() {
+  stet release < /dev/null
+  out/main < /dev/null > "$work/printed"
+  diff - "$work/printed"
+}
+
 cd "$work"
 stet new app tool empty
 cd app
 stet add "$package" me/crossundo
 
+sed 's|^import crossundo|import me/crossundo|' "$package/test/importers/every_call.stet" > src/main.stet
+release_and_expect <<END
+Fade again: 1 undone, 1 left
+Fade both: this undo has a step that's shared with a forgotten document
+Fade both: 1 undone, 0 left
+END
+
 readme_block stet > src/main.stet
-stet release
-out/main > "$work/printed"
-readme_block text | diff - "$work/printed"
+readme_block text | release_and_expect
