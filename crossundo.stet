@@ -182,7 +182,7 @@ pub fn History.latest(self, document: Doc) -> Step<Doc>? {
     @describes(step, document, entry) and step.is_shared() == @links.has(step.action)
   }
 
-  @step_of(document, try @stack(document).last())
+  @step_of(document, try @entries(document).last())
 }
 
 // Returns a document's steps, newest first.
@@ -195,7 +195,7 @@ pub fn History.steps(self, document: Doc) -> List<Step<Doc>> {
   claim every step in result { step.is_shared() == @links.has(step.action) }
 
   var steps = List<Step<Doc>>()
-  for entry in reverse @stack(document) { steps.push(@step_of(document, entry)) }
+  for entry in reverse @entries(document) { steps.push(@step_of(document, entry)) }
   steps
 }
 
@@ -211,7 +211,7 @@ pub fn History.plan_undo(self, document: Doc) -> Plan<Doc>? {
     every step in plan.steps { step.is_shared() == @links.has(step.action) }
   }
 
-  if @stack(document).is_empty() { return none }
+  if @entries(document).is_empty() { return none }
   cut = @cut_for(document)
   steps = @steps_above(cut)
   proof steps_are_forced(self, document, steps, cut)
@@ -406,9 +406,9 @@ fn id_after(action: ActionId) -> ActionId {
   ActionId(Int(action).checked_add(1) else panic("no history records 2^63 actions"))
 }
 
-fn History.stack(self, document: Doc) -> [Entry<Change>] {
+fn History.entries(self, document: Doc) -> [Entry<Change>] {
   from self
-  claim identical(result, list_at(@stacks, document))
+  claim identical(result, @stack(document))
 
   if @stacks.get(document) is some(stack) { stack } else { [] }
 }

@@ -16,7 +16,7 @@ fn History.cut_for(self, document: Doc) -> Map<Doc, Size> {
   claim every other, kept in result { @is_no_older(document, other, kept) }
 
   var cut = Map<Doc, Size>(), followed = Set<ActionId>()
-  var pending: List<(Doc, Size)> = [(document, @stack(document).size - 1)]
+  var pending: List<(Doc, Size)> = [(document, @entries(document).size - 1)]
   while pending.pop() is some((reached, position)) {
     decreases (
       @stacks.entry_list().sum(stack => cut.get(stack.key) else stack.value.size),
@@ -41,7 +41,7 @@ fn History.cut_for(self, document: Doc) -> Map<Doc, Size> {
       }
     }
 
-    stack = @stack(reached)
+    stack = @entries(reached)
     kept = cut.get(reached) else stack.size
     if position >= kept { continue }
     cut[reached] = position
@@ -116,7 +116,7 @@ fn History.steps_above(self, cut: Map<Doc, Size>) -> List<Step<Doc>> {
       @describes(step, places[at].document, @stack(places[at].document)[places[at].at])
     }
 
-    steps.push(@step_of(place.document, @stack(place.document)[place.at]))
+    steps.push(@step_of(place.document, @entries(place.document)[place.at]))
   }
 
   prove every at, step in steps {
@@ -145,7 +145,7 @@ fn History.places_above(self, cut: Map<Doc, Size>) -> List<Place<Doc>> {
     }
 
     spec before = places
-    stack = @stack(document)
+    stack = @entries(document)
     for at in kept..stack.size {
       invariant every place in places { @is_place_above(cut, place) }
       invariant every action in listed {

@@ -2,6 +2,10 @@
 
 part of crossundo
 
+// A document's entries. Claims use this and not `entries`, because an importer's release won't
+// assume that ordinary code in a claim returns, and would then refuse the guards that rely on it.
+spec fn History.stack(self, document: Doc) -> [Entry<Change>] { list_at(@stacks, document) }
+
 // Each stack is in the order that its steps were recorded in.
 spec fn is_in_order<Doc: Key + Copy + Owned, Change: Owned>(
   stacks: Map<Doc, List<Entry<Change>>>,
