@@ -53,8 +53,14 @@ NotShared is Shown {
 }
 
 // What one step did to one document. The changes are in the order that they were made. `piece`
-// numbers an action's entries, in the order that it first changed their documents.
-type Entry<Change: Owned> { action: ActionId, piece: Size, label: Text, changes: List<Change> }
+// numbers an action's entries, in the order that it first changed their documents. They all share
+// one label, since there may be thousands of them.
+type Entry<Change: Owned> {
+  action: ActionId,
+  piece: Size,
+  label: Frozen<Text>,
+  changes: List<Change>,
+}
 
 // Ties a shared step's entries together, by saying where it is in each document's stack. A stack
 // only changes at its end, so an entry never moves.
@@ -97,7 +103,8 @@ pub fn History.record(
 
   action = @next_action
   @next_action = id_after(action)
-  @stacks.get_or_insert(document, []).push(Entry { action, piece: 0, label, changes: [change] })
+  entry = Entry { action, piece: 0, label: Frozen.of(copy label), changes: [change] }
+  @stacks.get_or_insert(document, []).push(entry)
   action
 }
 
@@ -126,6 +133,7 @@ pub fn History.record_shared(
 
   action = @next_action
   @next_action = id_after(action)
+  shared_label = Frozen.of(copy label)
   var positions = Map<Doc, Size>()
   for done, (document, change) in take changes {
     invariant every other: Doc {
@@ -166,7 +174,7 @@ pub fn History.record_shared(
     } else {
       piece = positions.size
       positions[document] = stack.size
-      stack.push(Entry { action, piece, label, changes: [change] })
+      stack.push(Entry { action, piece, label: shared_label, changes: [change] })
     }
   }
 
@@ -417,6 +425,7 @@ fn History.step_of(self, document: Doc, entry: Entry<Change>) -> Step<Doc> {
   claim @describes(result, document, entry)
 
   action = entry.action
-  link = @links.get(action) else return Step { action, label: entry.label, documents: [document] }
-  Step { action, label: entry.label, documents: link.positions.keys(), forgotten: link.forgotten }
+  label = entry.label.value
+  link = @links.get(action) else return Step { action, label, documents: [document] }
+  Step { action, label, documents: link.positions.keys(), forgotten: link.forgotten }
 }
