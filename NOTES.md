@@ -22,4 +22,3 @@
 - A forgotten document's name starts again, open and empty, and isn't tied to the steps that it used to share.
 - The pieces of a split step keep its action id and label, and can't be joined again. If a plan has several, they're in the order that the action first changed their documents.
 - A step's documents are in no promised order, but it only changes when one of them is forgotten.
-- `:must_split` lists its actions newest first.

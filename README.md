@@ -68,7 +68,7 @@ The typing is in the rename's way, so it's undone first, and the paste is left a
 - **A plan shows what will happen.** It lists each step once, newest first, and the last is the one that was asked for. Each has the label that it was recorded with, even after a split or a `forget`, and names just its own documents. `latest` and `steps` show a document's steps in the same way, and `is_shared` is true exactly when `split` would accept the step.
 - **Exact reverse order.** Recording puts a step's changes at the end of each of its documents' histories. An undo takes steps only from the end, and returns exactly their changes, in reverse. It names no other document.
 - **Only what was approved.** An undo removes the plan's steps and no others. It runs exactly when the plan is the one that the same request would give now, and has no closed or forgotten document. A refused undo changes nothing.
-- **A refusal gives the right reason.** It's the first of `:stale`, `:must_split` and `:closed` that applies, and lists all the steps or documents that are in the way, and no others. `undo` fails with the reason that `refusal` gives.
+- **A refusal gives the right reason.** It's the first of `:stale`, `:must_split` and `:closed` that applies, and lists all the plan's steps or documents that it applies to, once each, and no others. `:must_split` lists them newest first. `undo` fails with the reason that `refusal` gives.
 - **Unrelated work doesn't make a plan stale.** The same request gives the very same plan, down to the order of each step's documents and of a split step's pieces. That holds after recording, undoing or forgetting in documents that the plan's steps don't touch, splitting an action that isn't in the plan, and closing or reopening anything.
 - **Nothing else is lost.** Splitting, closing and reopening change no document's steps, and forgetting drops only its own document's.
 - No index is out of range, and the search for a plan always ends.
@@ -80,6 +80,6 @@ The typing is in the rename's way, so it's undone first, and the paste is left a
 - The proof about unrelated work covers the calls that [laws.stet](laws.stet) lists, which today are all that change a history.
 
 ## What's only tested
-- That the fixed order of a split step's pieces is the one in which the action first changed their documents, and that `:must_split` lists its actions once each, newest first. Both are compared with a slow model on generated sessions, as are the rules above.
+- That the fixed order of a split step's pieces is the one in which the action first changed their documents. It's compared with a slow model on generated sessions, as are the rules above.
 - The words of a refusal, and the demo.
 - The speed. [test/large.stet](test/large.stet) runs six shapes of history with 500,000 steps or documents. It sets no time limit of its own, so it would catch quadratic time, but not a small slowdown.

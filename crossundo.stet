@@ -237,6 +237,7 @@ pub fn History.refusal(self, plan: Plan<Doc>) -> Refusal<Doc>? {
   // The reason is the first that applies, and it lists just what's in the way.
   claim (result is some(:stale)) == (@plan_undo(plan.document) != plan)
   claim if result is some(:must_split(actions)) { lists_incomplete(actions, plan.steps) }
+  claim if result is some(:must_split(actions)) { is_descending(actions) }
   claim if result is some(:closed(documents)) {
     documents.size > 0
       and @lists_closed(documents, plan.steps)
@@ -248,6 +249,7 @@ pub fn History.refusal(self, plan: Plan<Doc>) -> Refusal<Doc>? {
 
   // This comes first, since the splits may leave fewer documents to reopen.
   incomplete = plan.steps.filter(step => not step.forgotten.is_empty())
+  proof incomplete_are_descending(plan.steps)
   if not incomplete.is_empty() { return :must_split(incomplete.map(step => step.action)) }
 
   closed = @closed_in(plan.steps)

@@ -198,6 +198,13 @@ spec fn lists_incomplete<Doc: Key + Copy + Owned>(actions: [ActionId], steps: [S
   }
 }
 
+// The actions are newest first, and none is repeated, since splitting one twice would fail.
+spec fn is_descending(actions: [ActionId]) -> Bool {
+  every later in 0..actions.size {
+    every earlier in 0..later { actions[earlier] > actions[later] }
+  }
+}
+
 // These are the closed documents that the steps touch, each once.
 spec fn History.lists_closed(self, documents: [Doc], steps: [Step<Doc>]) -> Bool {
   has_no_repeats(documents) and every document: Doc {
