@@ -56,7 +56,7 @@ proof fn plan_is_kept<Doc: Key + Copy + Owned, Change: Owned>(
 
   cut_is_kept(before, after, requested, steps, cut)
   stays_whole(before, after, cut, cut)
-  prove is_within(cut_after, cut)
+  prove is_within(cut_after, cut)  // The old cut is still legal, so the new one is no lower.
 
   // The new cut reaches only what both histories agree on, so it was legal before too.
   stays_whole(after, before, cut, cut_after)
