@@ -55,12 +55,13 @@ The typing is in the rename's way, so it's undone first, and the paste is left a
 |-|-|
 | `:stale` | The same request would now give another plan. Plan again, and ask again. Work in unrelated documents doesn't cause this. |
 | `:must_split(actions)` | Those steps are shared with a forgotten document. Split them, and plan again. |
-| `:closed(documents)` | Reopen them, and the same plan will run. Or split the steps that lead to them, and plan again. |
+| `:closed(documents)` | Reopen them, and the same plan will run. Or split the steps that lead to them, and plan again, though that can't get past the plan's own document. |
 
 - `undo` removes the steps as it hands their changes back, so revert them all. If a document might be unwritable, keep it closed until it's ready.
 - Name documents by something that survives a move or a new file name, or their histories won't follow them.
-- There's no redo, and a history is kept only in memory.
-- Planning and undoing take time that depends on the size of the plan, and not of the history. Recording and undoing a chain of 500,000 shared steps takes about two seconds.
+- Use a plan or an action's id only with the history that it came from. Another history would take it for one of its own that looks the same.
+- There's no redo. A history is kept only in memory, and old steps are never dropped to make room.
+- Planning and undoing take time that depends on the size of the plan, and not of the history. Recording and undoing a chain of 500,000 shared steps takes about two seconds. Each step that you're given is a copy, with its label and all its documents, so call `latest` for the document on screen, and not for every one.
 
 ## What's proved
 - **All or none.** After an undo, each shared step is either gone from every document that it touched, or still in all of those that weren't forgotten. One that has lost a document isn't undone. A step stays shared until it's undone, it's split, or all its documents are forgotten.
@@ -74,7 +75,7 @@ The typing is in the rename's way, so it's undone first, and the paste is left a
 - No index is out of range, and the search for a plan always ends.
 
 ### Where the proofs stop
-- They're checked with Int for both documents and changes. The code is the same for other types, and Text is tested.
+- They're checked with Int for both documents and changes, and all but the one about unrelated work with a pair of record types too. For your own types, your program's release proves again that no index is out of range, which adds some 15 seconds to the first one.
 - They're about calls that return. A call can still run out of memory, and recording panics after 2^63 actions, which is the only rule that's checked at run time.
 - They end where `undo` hands the changes back. Showing the plan and reverting the changes are up to your program.
 - The proof about unrelated work covers the calls that [laws.stet](laws.stet) lists, which today are all that change a history.
@@ -82,4 +83,6 @@ The typing is in the rename's way, so it's undone first, and the paste is left a
 ## What's only tested
 - That the fixed order of a split step's pieces is the one in which the action first changed their documents. It's compared with a slow model on generated sessions, as are the rules above.
 - The words of a refusal, and the demo.
+- That a program which imports the package can be released. [test/importing.sh](test/importing.sh) releases the example above, and one that makes every call.
+- That a history's memory is in proportion to what was recorded.
 - The speed. [test/large.stet](test/large.stet) runs six shapes of history with 500,000 steps or documents. It sets no time limit of its own, so it would catch quadratic time, but not a small slowdown.
