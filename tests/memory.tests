@@ -14,6 +14,21 @@ test "a label that lists thousands of files isn't kept once for each" {
   expect undone_count == changes.size
 }
 
+test "nor is it copied for each piece in a plan, once its step is split" {
+  changes = List.filled_by(5_000, number => ("src/file{number}.py", "edit {number}"))
+  label = "Rename in {changes.map(change => change.0).join(", ")}"
+  step_count = tasks.isolated(limits: tasks.Limits { memory: 16 << 20 }, () => {
+    var history = Edits.new()
+    history.record_shared("Format", changes)
+    history.split(history.record_shared(label, changes[1..]))
+    approved = plan(history, "src/file0.py")
+    _ = history.undo(approved)
+    approved.steps.size
+  })
+
+  expect step_count == changes.size
+}
+
 // Anything that's kept once for each of something else needs far more than this allows.
 test "memory follows the size of what's recorded, whichever parts of it are large" {
   (label, first_name, first_change) = (short_or_long(), short_or_long(), short_or_long())
