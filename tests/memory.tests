@@ -29,17 +29,11 @@ test "nor is it copied for each piece in a plan, once its step is split" {
   expect step_count == changes.size
 }
 
-// Anything that's kept once for each of something else needs far more than this allows.
 test "memory follows the size of what's recorded, whichever parts of it are large" {
-  (label, first_name, first_change) = (short_or_long(), short_or_long(), short_or_long())
+  (label, changes) = any_action()
   step_count = each(1, 10)
-  document_count = each(2, 2_000)
-  changes: List<(Text, Text)> =
-    [(first_name, first_change)] + List.filled_by(document_count - 1, at => ("{at}", "{at}"))
-  step_bytes = label.size + changes.sum(change => change.0.size + change.1.size + 100)
-
-  limits = tasks.Limits { memory: (2 << 20) + 10 * step_count * step_bytes }
-  undone = tasks.isolated(limits: limits, () => {
+  first_name = changes[0].0
+  undone = tasks.isolated(limits: limits_for(step_count, label, changes), () => {
     var history = Edits.new()
     actions = List.filled_by(step_count, _ => history.record_shared(label, changes))
     history.close(first_name)
@@ -49,7 +43,39 @@ test "memory follows the size of what's recorded, whichever parts of it are larg
     history.undo(plan(history, first_name))
   })
 
-  expect undone.size == document_count
+  expect undone.size == changes.size
+}
+
+test "so does the memory that it takes to plan and undo all of it, split or not" {
+  (label, changes) = any_action()
+  step_count = each(1, 10)
+  is_split = each(false, true)
+  undone = tasks.isolated(limits: limits_for(step_count + 1, label, changes), () => {
+    var history = Edits.new()
+    history.record_shared(label, changes + [("start", "start")])
+    for _ in 0..step_count {
+      action = history.record_shared(label, changes)
+      if is_split { history.split(action) }
+    }
+
+    history.undo(plan(history, "start"))
+  })
+
+  expect undone.values().sum(list => list.size) == (step_count + 1) * changes.size + 1
+}
+
+// Returns a label and changes, in every mix of small and large parts.
+fn any_action() -> (Text, List<(Text, Text)>) {
+  (label, first_name, first_change) = (short_or_long(), short_or_long(), short_or_long())
+  document_count = each(2, 2_000)
+  others = List.filled_by(document_count - 1, at => ("{at}", "{at}"))
+  (label, [(first_name, first_change)] + others)
 }
 
 fn short_or_long() -> Text { "x".repeat(each(1, 20_000)) }
+
+// Anything that's kept once for each of something else needs far more than this allows.
+fn limits_for(step_count: Int, label: Str, changes: [(Text, Text)]) -> tasks.Limits {
+  step_bytes = label.size + changes.sum(change => change.0.size + change.1.size + 100)
+  tasks.Limits { memory: (2 << 20) + 10 * step_count * step_bytes }
+}
