@@ -60,8 +60,9 @@ The typing is in the rename's way, so it's undone first, and the paste is left a
 - `undo` removes the steps as it hands their changes back, so revert them all. If a document might be unwritable, keep it closed until it's ready.
 - Name documents by something that survives a move or a new file name, or their histories won't follow them.
 - Use a plan or an action's id only with the history that it came from. Another history would take it for one of its own that looks the same.
+- A step's `label` is a `Frozen<Text>`, so that it's never copied. Print it as it is, and compare it as `step.label.value`.
 - There's no redo. A history is kept only in memory, and old steps are never dropped to make room.
-- Planning and undoing take time that depends on the size of the plan, and not of the history. Recording and undoing a chain of 500,000 shared steps takes about two seconds. Each step that you're given is a copy, with its label and all its documents, so call `latest` for the document on screen, and not for every one.
+- Planning and undoing take time that depends on the size of the plan, and not of the history. Recording and undoing a chain of 500,000 shared steps takes about two seconds. Each step that you're given has its own list of all its documents, so call `latest` for the document on screen, and not for every one.
 
 ## What's proved
 - **All or none.** After an undo, each shared step is either gone from every document that it touched, or still in all of those that weren't forgotten. One that has lost a document isn't undone. A step stays shared until it's undone, it's split, or all its documents are forgotten.
@@ -84,5 +85,5 @@ The typing is in the rename's way, so it's undone first, and the paste is left a
 - That the fixed order of a split step's pieces is the one in which the action first changed their documents. It's compared with a slow model on generated sessions, as are the rules above.
 - The words of a refusal, and the demo.
 - That a program which imports the package can be released. [test/importing.sh](test/importing.sh) releases the example above, and one that makes every call.
-- That a history's memory is in proportion to what was recorded.
+- That the memory of a history, and of a plan, is in proportion to what was recorded.
 - The speed. [test/large.stet](test/large.stet) runs six shapes of history with 500,000 steps or documents. It sets no time limit of its own, so it would catch quadratic time, but not a small slowdown.

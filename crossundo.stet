@@ -16,7 +16,7 @@ pub type ActionId = distinct Int
 // Something that's undone as a whole. It's shared if it touched several documents.
 pub data Step<Doc: Key + Copy + Owned> {
   action: ActionId,
-  label: Text,
+  label: Frozen<Text>,  // A plan may have thousands of pieces of one step, which share this.
   documents: List<Doc>,
   forgotten: List<Doc> = [],  // It touched these too, but can no longer be undone in them.
 }
@@ -427,7 +427,7 @@ fn History.step_of(self, document: Doc, entry: Entry<Change>) -> Step<Doc> {
   claim @describes(result, document, entry)
 
   action = entry.action
-  label = entry.label.value
+  label = entry.label
   link = @links.get(action) else return Step { action, label, documents: [document] }
   Step { action, label, documents: link.positions.keys(), forgotten: link.forgotten }
 }

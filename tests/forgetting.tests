@@ -52,8 +52,8 @@ test "a step keeps its label, however many of its documents are forgotten" {
   rename = act(edit history, "rename", "abcd")
   for document in ["d", "b", "c"] {
     history.forget(document)
-    expect plan(history, "a").steps.map(step => step.label) == ["rename"]
-    expect history.latest("a")?.label == "rename"
+    expect plan(history, "a").steps.map(step => step.label.value) == ["rename"]
+    expect history.latest("a")?.label.value == "rename"
   }
 
   expect history.latest("a")?.forgotten == ["d", "b", "c"]

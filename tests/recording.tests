@@ -8,7 +8,7 @@ test "each document has its own steps, newest first" {
   action = history.record("cut", "a", "z")
   expect outline(history.steps("a")) == "cut:a type:a"
   expect outline(history.steps("b")) == "paste:b"
-  expect history.latest("a") == Step<Text> { action, label: "cut", documents: ["a"] }
+  expect history.latest("a") == Step<Text> { action, label: Frozen.of("cut"), documents: ["a"] }
 }
 
 test "a document that nothing has touched has no steps" {

@@ -94,7 +94,7 @@ test "a plan can't be edited to show the user something else" {
   var history = history_of("rename:ab type:b")
   var edited = plan(history, "a")
   match each(0..4) {
-    0 => edited.steps[1].label = "format"
+    0 => edited.steps[1].label = Frozen.of("format")
     1 => edited.steps[1].documents = ["a"]
     2 => edited.steps.reverse()
     else => edited.steps.insert(0, edited.steps[0])
