@@ -76,7 +76,7 @@ The typing is in the rename's way, so it's undone first, and the paste is left a
 - No index is out of range, and the search for a plan always ends.
 
 ### Where the proofs stop
-- They're checked with Int for both documents and changes, and all but the one about unrelated work with a pair of record types too. For your own types, your program's release proves again that no index is out of range, which adds some 15 seconds to the first one.
+- They're checked with Int for both documents and changes, and all but the one about unrelated work with a pair of record types too. For your own types, your program's release proves again that no index is out of range, which adds about half a minute to the first one.
 - They're about calls that return. A call can still run out of memory, and recording panics after 2^63 actions, which is the only rule that's checked at run time.
 - They end where `undo` hands the changes back. Showing the plan and reverting the changes are up to your program.
 - The proof about unrelated work covers the calls that [laws.stet](laws.stet) lists, which today are all that change a history.
@@ -84,6 +84,6 @@ The typing is in the rename's way, so it's undone first, and the paste is left a
 ## What's only tested
 - That the fixed order of a split step's pieces is the one in which the action first changed their documents. It's compared with a slow model on generated sessions, as are the rules above.
 - The words of a refusal, and the demo.
-- That a program which imports the package can be released. [test/importing.sh](test/importing.sh) releases the example above, and one that makes every call.
+- That a program which imports the package can be released. [slow/importing.sh](slow/importing.sh) releases the example above, and one that makes every call. It takes over a minute, so the gate doesn't run it. Run it after you change a claim or add a call.
 - That the memory of a history, and of a plan, is in proportion to what was recorded.
 - The speed. [test/large.stet](test/large.stet) runs six shapes of history with 500,000 steps or documents. It sets no time limit of its own, so it would catch quadratic time, but not a small slowdown.

@@ -1,4 +1,4 @@
-// Makes every call that the package has, with types of its own. ../importing.sh releases it from
+// Makes every call that the package has, with types of its own. importing.sh releases it from
 // another project, and a release only checks the calls that its program makes, for that program's
 // types. So a new pub function needs a call here.
 import crossundo { History }

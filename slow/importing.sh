@@ -1,6 +1,7 @@
 #!/bin/sh
 # Adds the package to a new project as README.md says to, and releases programs that use it.
 # A release proves the package's guards again, and assumes less than a proof in this folder does.
+# It takes over a minute, so run it by hand, from the top of the project.
 set -eu
 
 package=$PWD
@@ -24,7 +25,7 @@ stet new app tool empty
 cd app
 stet add "$package" me/crossundo
 
-sed 's|^import crossundo|import me/crossundo|' "$package/test/importers/every_call.stet" > src/main.stet
+sed 's|^import crossundo|import me/crossundo|' "$package/slow/every_call.stet" > src/main.stet
 release_and_expect <<END
 Fade again: 1 undone, 1 left
 Fade both: this undo has a step that's shared with a forgotten document
