@@ -29,6 +29,9 @@ pub fn Step.is_shared(self) -> Bool { @documents.size + @forgotten.size > 1 }
 // them in. So the last is the one that was asked for, and the others stand in its way.
 pub data Plan<Doc: Key + Copy + Owned> { document: Doc, steps: List<Step<Doc>> }
 
+// The changes that a plan hands back, for each document that it touches.
+pub type Changes<Doc: Key + Copy + Owned, Change: Owned> = Map<Doc, List<Frozen<Change>>>
+
 // Why a plan can't be carried out.
 pub type Refusal<Doc: Key + Copy + Owned> =
   | stale  // The same request would now give another plan, so ask for that one to be approved.
@@ -54,12 +57,13 @@ NotShared is Shown {
 
 // What one step did to one document. The changes are in the order that they were made. `piece`
 // numbers an action's entries, in the order that it first changed their documents. They all share
-// one label, since there may be thousands of them.
+// one label, since there may be thousands of them. A change is frozen so that it can be both kept
+// and handed back, even if it can't be copied.
 type Entry<Change: Owned> {
   action: ActionId,
   piece: Size,
   label: Frozen<Text>,
-  changes: List<Change>,
+  changes: List<Frozen<Change>>,
 }
 
 // Ties a shared step's entries together, by saying where it is in each document's stack. A stack
@@ -103,7 +107,7 @@ pub fn History.record(
 
   action = @next_action
   @next_action = id_after(action)
-  entry = Entry { action, piece: 0, label: Frozen.of(copy label), changes: [change] }
+  entry = Entry { action, piece: 0, label: Frozen.of(copy label), changes: [Frozen.of(change)] }
   @stacks.get_or_insert(document, []).push(entry)
   action
 }
@@ -170,11 +174,11 @@ pub fn History.record_shared(
 
     edit stack = @stacks.get_or_insert(document, [])
     if positions.get(document) is some(position) {
-      stack[position].changes.push(change)
+      stack[position].changes.push(Frozen.of(change))
     } else {
       piece = positions.size
       positions[document] = stack.size
-      stack.push(Entry { action, piece, label: shared_label, changes: [change] })
+      stack.push(Entry { action, piece, label: shared_label, changes: [Frozen.of(change)] })
     }
   }
 
@@ -282,7 +286,7 @@ fn History.closed_in(self, steps: [Step<Doc>]) -> List<Doc> {
 
 // Takes an approved plan's steps out of the history, and returns their changes for you to revert.
 // Each document's changes are newest first. If the plan is refused, nothing changes.
-pub fn History.undo(edit self, plan: Plan<Doc>) -> Map<Doc, List<Change>> fails Refusal<Doc> {
+pub fn History.undo(edit self, plan: Plan<Doc>) -> Changes<Doc, Change> fails Refusal<Doc> {
   spec before = old self
 
   claim fails == (before.refusal(plan) is not none)

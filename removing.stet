@@ -3,7 +3,7 @@
 part of crossundo
 
 // Returns the changes that were removed from each document, newest first.
-fn History.remove_above(edit self, cut: Map<Doc, Size>) -> Map<Doc, List<Change>> {
+fn History.remove_above(edit self, cut: Map<Doc, Size>) -> Changes<Doc, Change> {
   proved require @is_inside(cut), @is_whole(cut)
 
   spec before = old self
@@ -18,7 +18,7 @@ fn History.remove_above(edit self, cut: Map<Doc, Size>) -> Map<Doc, List<Change>
   claim every action, link in @links { identical(before.links.get(action), some(link)) }
   claim every action, link in before.links { @links.has(action) or undoes_all(cut, link) }
 
-  var undone = Map<Doc, List<Change>>()
+  var undone = Changes<Doc, Change>()
   for document, kept in cut {
     invariant every other: Doc {
       list_at(@stacks, other).size
@@ -68,10 +68,10 @@ fn unlink<Doc: Key + Copy + Owned, Change: Owned>(
   for entry in entries { links.swap_remove(entry.action) }
 }
 
-fn newest_first<Change: Owned>(take entries: List<Entry<Change>>) -> List<Change> {
+fn newest_first<Change: Owned>(take entries: List<Entry<Change>>) -> List<Frozen<Change>> {
   claim identical(result, changes_in(old entries).reversed())
 
-  var changes = List<Change>()
+  var changes = List<Frozen<Change>>()
   for entry in take entries { changes.append(take entry.changes) }
   changes.reverse()
   changes

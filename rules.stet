@@ -220,14 +220,14 @@ spec fn touches<Doc: Key + Copy + Owned>(steps: [Step<Doc>], document: Doc) -> B
 spec fn is_rolled_back<Change: Owned>(
   before: [Entry<Change>],
   after: [Entry<Change>],
-  undone: [Change],
+  undone: [Frozen<Change>],
 ) -> Bool {
   after.size <= before.size
     and identical(after, before[..after.size])
     and identical(undone, changes_in(before[after.size..]).reversed())
 }
 
-spec fn changes_in<Change: Owned>(entries: [Entry<Change>]) -> [Change] {
+spec fn changes_in<Change: Owned>(entries: [Entry<Change>]) -> [Frozen<Change>] {
   entries.flat_map(entry => entry.changes)
 }
 
@@ -255,7 +255,7 @@ spec fn is_recorded<Doc: Key + Copy + Owned, Change: Owned>(
     and after[before.size].action == action
     and after[before.size].label == label
     and after[before.size].changes.size == mine.size
-    and every at, made in mine { identical(after[before.size].changes[at], made.1) }
+    and every at, made in mine { identical(after[before.size].changes[at].value, made.1) }
 }
 
 // What's left of a link once a document is forgotten. It only goes if it had no other document.

@@ -37,7 +37,7 @@ fn Editor.undo(edit self, path: Str) {
   }
 
   for changed, texts in undone {
-    for text in texts { @files[changed] = text }
+    for text in texts { @files[changed] = text.value }
   }
 }
 

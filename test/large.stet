@@ -1,14 +1,16 @@
 // Runs the shapes of history that a careless design would take quadratic time on, or overflow the
 // stack on. Each takes a second or two, and would take far longer if it were quadratic.
-import crossundo { History }
+import crossundo { Changes, History }
 
 type Edits = History<Int, Int>
 
 const size = 500_000
 
-fn undo_in(edit history: Edits, document: Int) -> Map<Int, List<Int>> {
+fn undo_in(edit history: Edits, document: Int) -> Changes<Int, Int> {
   history.undo(history.plan_undo(document) else panic("{document} has nothing to undo"))
 }
+
+fn values(changes: [Frozen<Int>]) -> List<Int> { changes.map(change => change.value) }
 
 fn change_all(count: Int) -> List<(Int, Int)> { List.filled_by(count, document => (document, 0)) }
 
@@ -20,7 +22,7 @@ fn old_steps() -> Bool {
   }
 
   for change in reverse 0..size {
-    if undo_in(edit history, 0)[0] != [change] { return false }
+    if values(undo_in(edit history, 0)[0]) != [change] { return false }
   }
 
   history.latest(0) is none and history.steps(1).size == size
@@ -34,7 +36,7 @@ fn many_pairs() -> Bool {
   }
 
   for pair in 0..size / 2 {
-    if undo_in(edit history, 2 * pair)[2 * pair + 1] != [1] { return false }
+    if values(undo_in(edit history, 2 * pair)[2 * pair + 1]) != [1] { return false }
   }
 
   history.latest(size - 1) is none
@@ -48,7 +50,7 @@ fn long_chain() -> Bool {
   }
 
   undone = undo_in(edit history, 0)
-  undone.size == size + 1 and undone[7] == [7, 6] and history.latest(size) is none
+  undone.size == size + 1 and values(undone[7]) == [7, 6] and history.latest(size) is none
 }
 
 fn wide_step() -> Bool {
@@ -56,7 +58,7 @@ fn wide_step() -> Bool {
   history.record_shared("rename", change_all(size))
   for document in 1..size { history.record("type", document, 1) }
   undone = undo_in(edit history, 0)
-  undone.size == size and undone[0] == [0] and undone[size - 1] == [1, 0]
+  undone.size == size and values(undone[0]) == [0] and values(undone[size - 1]) == [1, 0]
 }
 
 // All but one of the plan's steps have the same action.

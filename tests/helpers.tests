@@ -1,4 +1,4 @@
-import crossundo { ActionId, History, Plan, Step }
+import crossundo { ActionId, Changes, History, Plan, Step }
 
 // In these tests, a change is its step's label, and a document is one letter.
 pub type Edits = History<Text, Text>
@@ -31,8 +31,11 @@ pub fn plan(history: Edits, document: Str) -> Plan<Text> {
 pub fn planned(history: Edits, document: Str) -> Text { outline(plan(history, document).steps) }
 
 // Writes what an undo handed back as "a=rename b=type,rename".
-pub fn reverted(undone: Map<Text, List<Text>>) -> Text {
-  undone.map((document, changes) => "{document}={changes.join(",")}").sorted().join(" ")
+pub fn reverted(undone: Changes<Text, Text>) -> Text {
+  undone
+    .map((document, changes) => "{document}={changes.map(change => change.value).join(",")}")
+    .sorted()
+    .join(" ")
 }
 
 // Approves whatever is planned.

@@ -1,6 +1,6 @@
 // Compares the package with a slow model that's written from SPEC.md and NOTES.md. The model keeps
 // one list of all the steps, and finds a plan by applying the rule until it adds nothing.
-import crossundo { ActionId, History, Plan, Refusal, Step }
+import crossundo { ActionId, Changes, History, Plan, Refusal, Step }
 import random
 
 // There are few documents, so that steps often overlap.
@@ -203,10 +203,10 @@ fn Session.approve(edit self, proposal: Proposal) {
     return
   }
 
-  var expected = Map<Int, List<Int>>()
+  var expected = Changes<Int, Int>()
   for step in reverse proposal.steps {
     for (document, change) in reverse step.changes {
-      expected.get_or_insert(document, []).push(change)
+      expected.get_or_insert(document, []).push(Frozen.of(change))
     }
   }
 
