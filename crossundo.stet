@@ -5,7 +5,7 @@
 
 pub module
 
-part planning, removing, rules, laws, proofs/plans, proofs/unrelated
+part planning, moving, removing, rules, laws, proofs/plans, proofs/unrelated
 
 // A panic partway through an undo would leave a shared step half undone.
 must only panic explicitly
@@ -18,7 +18,7 @@ pub data Step<Doc: Key + Copy + Owned> {
   action: ActionId,
   label: Frozen<Text>,  // A plan may have thousands of pieces of one step, which share this.
   documents: List<Doc>,
-  forgotten: List<Doc> = [],  // It touched these too, but can no longer be undone in them.
+  forgotten: List<Doc> = [],  // It touched these too, but has lost them for good.
 }
 
 // Whether `split` would accept this step, if it's still in the history. Only a shared step can have
@@ -48,7 +48,8 @@ Refusal<Doc: Key + Copy + Owned> is Shown {
   }
 }
 
-// The action has no shared step. It was local, or it has already been split or undone.
+// The action has no shared step. It was local, or it has already been split, or it has left the
+// history.
 pub data NotShared { action: ActionId }
 
 NotShared is Shown {
@@ -71,8 +72,9 @@ type Entry<Change: Owned> {
 type Link<Doc: Key + Copy + Owned> { positions: Map<Doc, Size>, forgotten: List<Doc> = [] }
 
 pub type History<Doc: Key + Copy + Owned, Change: Owned> {
-  stacks: Map<Doc, List<Entry<Change>>>,  // Each has its oldest entry first.
-  links: Map<ActionId, Link<Doc>>,        // An entry whose action has no link is a local step.
+  stacks: Map<Doc, List<Entry<Change>>>,  // Each has its oldest entry first, done or undone.
+  cursors: Map<Doc, Size>,  // How many of a stack's entries are done. With no cursor, they all are.
+  links: Map<ActionId, Link<Doc>>,  // An entry whose action has no link is a local step.
   closed: Set<Doc>,
   next_action: ActionId,
 }
@@ -81,16 +83,18 @@ pub type History<Doc: Key + Copy + Owned, Change: Owned> {
   claim links_find_entries(@links, @stacks)
   claim links_miss_nothing(@links, @stacks)
   claim entries_agree(@stacks)
+  claim every document, kept in @cursors { kept <= list_at(@stacks, document).size }
+  claim links_are_whole(@links, @cursors)
   claim every _, link in @links { not link.positions.is_empty() }
   claim every _, link in @links { link.positions.size + link.forgotten.size > 1 }
 
 pub fn History.new() -> History<Doc, Change> {
   claim result.stacks.is_empty() and result.links.is_empty() and result.closed.is_empty()
 
-  History { stacks: Map(), links: Map(), closed: Set(), next_action: ActionId(1) }
+  History { stacks: Map(), cursors: Map(), links: Map(), closed: Set(), next_action: ActionId(1) }
 }
 
-// Records a step that changed one document.
+// Records a step that changed one document, and drops all that could be redone there.
 pub fn History.record(
   edit self,
   label: Str,
@@ -98,13 +102,22 @@ pub fn History.record(
   take change: Change,
 ) -> ignorable ActionId {
   claim result == old @next_action and result < @next_action
-  claim identical(@links, old @links) and identical(@closed, old @closed)
+  claim identical(@closed, old @closed)
   claim every other: Doc {
-    is_recorded((old self).stack(other), @stack(other), result, label, other, [
-      (document, old change),
-    ])
+    (old self).records(self, result, label, other, [(document, old change)])
   }
 
+  // A step that was undone here loses this document, and no other step's sharing changes.
+  claim every action, _ in @links { (old @links).has(action) }
+  claim every action, was in old @links {
+    if was.positions.get(document) is some(at) and at >= (old self).cursor(document) {
+      remembers(@links.get(action), was, document)
+    } else {
+      identical(@links.get(action), some(was))
+    }
+  }
+
+  if @cursors.get(document) is some(kept) { @truncate(document, kept) }
   action = @next_action
   @next_action = id_after(action)
   entry = Entry { action, piece: 0, label: Frozen.of(copy label), changes: [Frozen.of(change)] }
@@ -113,7 +126,8 @@ pub fn History.record(
 }
 
 // Records one step that made all of these changes, in this order. A document may have several. If
-// they're all in one document the step is local, and if there are none, no step is recorded.
+// they're all in one document the step is local, and if there are none, no step is recorded. It
+// drops all that could be redone in its documents.
 pub fn History.record_shared(
   edit self,
   label: Str,
@@ -122,19 +136,22 @@ pub fn History.record_shared(
   claim result == old @next_action and result < @next_action
   claim identical(@closed, old @closed)
   claim every document: Doc {
-    is_recorded((old self).stack(document), @stack(document), result, label, document, old changes)
+    (old self).records(self, result, label, document, old changes)
   }
 
-  // The step is shared exactly if it touched two documents, and no other step's sharing changes.
+  // The step is shared exactly if it touched two documents.
   claim @links.has(result) == any one in old changes {
     any other in old changes { one.0 != other.0 }
   }
 
   claim if @links.get(result) is some(link) { link.forgotten.is_empty() }
-  claim every other: ActionId {
-    other == result or identical(@links.get(other), (old @links).get(other))
-  }
 
+  // Steps that were undone in these documents lose them, and no other step's sharing changes.
+  claim every other, _ in @links { other == result or (old @links).has(other) }
+  claim every other, was in old @links { (old self).leaves(@links.get(other), was, old changes) }
+
+  @drop_undone(changes)
+  spec cleared = self
   action = @next_action
   @next_action = id_after(action)
   shared_label = Frozen.of(copy label)
@@ -142,7 +159,7 @@ pub fn History.record_shared(
   for done, (document, change) in take changes {
     invariant every other: Doc {
       is_recorded(
-        (old self).stack(other),
+        cleared.stack(other),
         list_at(@stacks, other),
         action,
         label,
@@ -189,17 +206,18 @@ pub fn History.record_shared(
 
 // Returns the step that an undo in this document would ask for, as a menu's "Undo Rename" needs.
 pub fn History.latest(self, document: Doc) -> Step<Doc>? {
-  claim (result is none) == @stack(document).is_empty()
-  claim if result is some(step) and @stack(document).last() is some(entry) {
-    @describes(step, document, entry) and step.is_shared() == @links.has(step.action)
+  claim (result is none) == (@cursor(document) == 0)
+  claim if result is some(step) {
+    @describes(step, document, @stack(document)[@cursor(document) - 1])
+      and step.is_shared() == @links.has(step.action)
   }
 
-  @step_of(document, try @entries(document).last())
+  @step_of(document, try @entries(document).get(@done_count(document) - 1))
 }
 
-// Returns a document's steps, newest first.
+// Returns a document's steps that can be undone, newest first.
 pub fn History.steps(self, document: Doc) -> List<Step<Doc>> {
-  claim result.size == @stack(document).size
+  claim result.size == @cursor(document)
   claim every at, step in result {
     @describes(step, document, @stack(document)[result.size - 1 - at])
   }
@@ -207,14 +225,42 @@ pub fn History.steps(self, document: Doc) -> List<Step<Doc>> {
   claim every step in result { step.is_shared() == @links.has(step.action) }
 
   var steps = List<Step<Doc>>()
-  for entry in reverse @entries(document) { steps.push(@step_of(document, entry)) }
+  for entry in reverse @entries(document)[..@done_count(document)] {
+    steps.push(@step_of(document, entry))
+  }
+
+  steps
+}
+
+// Returns the step that a redo in this document would ask for, which is the one undone last there.
+pub fn History.next_redo(self, document: Doc) -> Step<Doc>? {
+  claim (result is none) == (@cursor(document) == @stack(document).size)
+  claim if result is some(step) {
+    @describes(step, document, @stack(document)[@cursor(document)])
+      and step.is_shared() == @links.has(step.action)
+  }
+
+  @step_of(document, try @entries(document).get(@done_count(document)))
+}
+
+// Returns a document's steps that can be redone, next first.
+pub fn History.redo_steps(self, document: Doc) -> List<Step<Doc>> {
+  claim result.size == @stack(document).size - @cursor(document)
+  claim every at, step in result {
+    @describes(step, document, @stack(document)[@cursor(document) + at])
+  }
+
+  claim every step in result { step.is_shared() == @links.has(step.action) }
+
+  var steps = List<Step<Doc>>()
+  for entry in @entries(document)[@done_count(document)..] { steps.push(@step_of(document, entry)) }
   steps
 }
 
 // Works out what it would take to undo a document's latest step, or returns none if it has no
 // steps. The time that this takes depends on the size of the plan, and not of the history.
 pub fn History.plan_undo(self, document: Doc) -> Plan<Doc>? {
-  claim (result is none) == @stack(document).is_empty()
+  claim (result is none) == (@cursor(document) == 0)
   claim if result is some(plan) {
     plan.document == document and @is_plan_for(document, plan.steps)
   }
@@ -223,7 +269,7 @@ pub fn History.plan_undo(self, document: Doc) -> Plan<Doc>? {
     every step in plan.steps { step.is_shared() == @links.has(step.action) }
   }
 
-  if @entries(document).is_empty() { return none }
+  if @done_count(document) == 0 { return none }
   cut = @cut_for(document)
   steps = @steps_above(cut)
   proof steps_are_forced(self, document, steps, cut)
@@ -235,7 +281,7 @@ pub fn History.plan_undo(self, document: Doc) -> Plan<Doc>? {
 pub fn History.refusal(self, plan: Plan<Doc>) -> Refusal<Doc>? {
   claim (result is none) == (@plan_undo(plan.document) == plan and @is_unblocked(plan.steps))
   claim if result is none {
-    not @stack(plan.document).is_empty() and @is_plan_for(plan.document, plan.steps)
+    @cursor(plan.document) > 0 and @is_plan_for(plan.document, plan.steps)
   }
 
   // The reason is the first that applies, and it lists just what's in the way.
@@ -284,7 +330,7 @@ fn History.closed_in(self, steps: [Step<Doc>]) -> List<Doc> {
   closed.keys()
 }
 
-// Takes an approved plan's steps out of the history, and returns their changes for you to revert.
+// Marks an approved plan's steps as undone, and returns their changes for you to revert.
 // Each document's changes are newest first. If the plan is refused, nothing changes.
 pub fn History.undo(edit self, plan: Plan<Doc>) -> Changes<Doc, Change> fails Refusal<Doc> {
   spec before = old self
@@ -292,45 +338,19 @@ pub fn History.undo(edit self, plan: Plan<Doc>) -> Changes<Doc, Change> fails Re
   claim fails == (before.refusal(plan) is not none)
   claim if fails reason { before.refusal(plan) == reason }
   claim if fails { identical(self, before) }
-  claim identical(@closed, before.closed) and @next_action == before.next_action
+  claim identical(self, History { ..before, cursors: @cursors })
+  claim if succeeds { before.carries_out(self, plan.steps, result) }
 
-  // The entries that go are exactly those of the approved steps.
+  // Each document goes back, and gets the changes that it went back over, in reverse order.
   claim if succeeds {
-    every document, stack in before.stacks {
-      every at in 0..stack.size {
-        (at >= @stack(document).size) == before.lists(plan.steps, document, at)
-      }
+    every document, changes in result {
+      @cursor(document) < before.cursor(document)
+        and identical(
+          changes[..],
+          changes_in(@stack(document)[@cursor(document)..before.cursor(document)]).reversed(),
+        )
     }
   }
-
-  // Each document loses entries only from its end, and gets their changes back in reverse order.
-  claim if succeeds {
-    every document: Doc {
-      is_rolled_back(before.stack(document), @stack(document), list_at(result, document))
-    }
-  }
-
-  // No other document changes or is named, since a caller may open or save each one that is.
-  claim every document: Doc {
-    touches(plan.steps, document) or identical(@stack(document), before.stack(document))
-  }
-
-  claim if succeeds {
-    every document, _ in result { @stack(document).size < before.stack(document).size }
-  }
-
-  // A shared step is either still shared by all its documents, or undone in every one that it
-  // touched.
-  claim every action, link in before.links {
-    identical(@links.get(action), some(link))
-      or (link.forgotten.is_empty()
-        and every document, at in link.positions { at >= @stack(document).size })
-  }
-
-  claim every action, _ in @links { before.links.has(action) }
-
-  // A closed document is left alone.
-  claim every document in @closed { identical(@stack(document), before.stack(document)) }
 
   if @refusal(plan) is some(refusal) { fail refusal }
 
@@ -339,11 +359,13 @@ pub fn History.undo(edit self, plan: Plan<Doc>) -> Changes<Doc, Change> fails Re
   proof cut_is_unblocked(self, plan.steps, cut)
   prove every document, kept in cut { @lists(plan.steps, document, kept) }
   proof cut_is_touched(self, plan.steps, cut)
-  @remove_above(cut)
+  changes = @changes_for(cut)
+  @move_to(cut)
+  changes
 }
 
 // Turns a shared step into one local step in each of its documents, for good. Each keeps the step's
-// action, label and place in its document's history.
+// action, label and place in its document's history, and stays undone if the step was.
 pub fn History.split(edit self, action: ActionId) fails NotShared {
   claim fails == not (old @links).has(action)
   claim identical(self, History { ..old self, links: @links }) and not @links.has(action)
@@ -377,9 +399,9 @@ pub fn History.reopen(edit self, document: Doc) {
 // A document is open unless it has been closed.
 pub fn History.is_closed(self, document: Doc) -> Bool { @closed.has(document) }
 
-// Drops all that's known of a document, including that it's closed. Call it when a document is gone
-// for good, or has changed in a way that wasn't recorded. The steps that it shared can no longer be
-// undone everywhere, so the other documents can only get past them by `split`.
+// Drops all that's known of a document, done or undone, and that it's closed. Call it when a
+// document is gone for good, or has changed in a way that wasn't recorded. The steps that it shared
+// can no longer be undone everywhere, so the other documents can only get past them by `split`.
 pub fn History.forget(edit self, document: Doc) {
   claim @stack(document).is_empty()
     and not @is_closed(document)
@@ -387,6 +409,7 @@ pub fn History.forget(edit self, document: Doc) {
   claim every other: Doc {
     other == document
       or (identical(@stack(other), (old self).stack(other))
+        and @cursor(other) == (old self).cursor(other)
         and @is_closed(other) == (old self).is_closed(other))
   }
 
@@ -398,22 +421,8 @@ pub fn History.forget(edit self, document: Doc) {
   }
 
   @closed.swap_remove(document)
-  stack = @stacks.swap_remove(document) else return
-  for done, entry in stack {
-    invariant every action, _ in @links { (old @links).has(action) }
-    invariant every action, was in old @links {
-      if was.positions.get(document) is some(at) and at < done {
-        remembers(@links.get(action), was, document)
-      } else {
-        identical(@links.get(action), some(was))
-      }
-    }
-
-    edit link = @links.get(entry.action) else continue
-    link.positions.swap_remove(document)
-    link.forgotten.push(document)
-    if link.positions.is_empty() { @links.swap_remove(entry.action) }
-  }
+  @truncate(document, 0)
+  @stacks.swap_remove(document)
 }
 
 fn id_after(action: ActionId) -> ActionId {
@@ -425,6 +434,12 @@ fn History.entries(self, document: Doc) -> [Entry<Change>] {
   claim identical(result, @stack(document))
 
   if @stacks.get(document) is some(stack) { stack } else { [] }
+}
+
+fn History.done_count(self, document: Doc) -> Size {
+  claim result == @cursor(document) and result <= @stack(document).size
+
+  @cursors.get(document) else @entries(document).size
 }
 
 fn History.step_of(self, document: Doc, entry: Entry<Change>) -> Step<Doc> {

@@ -8,6 +8,7 @@ test "nothing is kept once every document is forgotten" {
   history.close(2)
   for document in 0..=3 { history.forget(document) }
   expect history.stacks.is_empty() and history.links.is_empty() and history.closed.is_empty()
+  expect history.cursors.is_empty()
 }
 
 test "the law in laws.stet tells related work from the rest" {

@@ -51,28 +51,7 @@ fn perform(edit history: History<Int, Int>, work: Work, plan: Plan<Int>) {
   match work {
     :record(label, document, change) => history.record(label, document, change)
     :record_shared(label, changes) => history.record_shared(label, changes)
-    :undo(other) => {
-      spec before = history
-      _ = history.undo(other) catch _ { return }
-      prove if is_unrelated(work, plan.steps) { is_kept(before, history, plan.steps) } by {
-        prove every step in plan.steps {
-          every document in step.documents { touches(plan.steps, document) }
-        }
-
-        prove every step in plan.steps {
-          every document in step.documents {
-            identical(history.stack(document), before.stack(document))
-          }
-        }
-
-        prove every step in plan.steps {
-          if before.links.get(step.action) is some(link) {
-            step.documents.has(link.positions.key_at(0))
-              and link.positions.value_at(0) < history.stack(link.positions.key_at(0)).size
-          }
-        }
-      }
-    }
+    :undo(other) => _ = history.undo(other) catch _ { return }
     :split(action) => history.split(action) catch _ {}
     :close(document) => history.close(document)
     :reopen(document) => history.reopen(document)

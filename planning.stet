@@ -1,14 +1,14 @@
 // Finds the steps that an undo forces.
 //
 // A document's steps are undone from the end, so any undo can be described by a cut, which says how
-// many entries each document keeps. A document that isn't in the cut keeps them all.
+// many entries stay done in each document. A document that isn't in the cut stays as it is.
 
 part of crossundo
 
 // Returns the highest cut that undoes this document's latest step and leaves no shared step half
 // undone. It starts just below that step, and goes lower only where a shared step needs it to.
 fn History.cut_for(self, document: Doc) -> Map<Doc, Size> {
-  proved require not @stack(document).is_empty()
+  proved require @cursor(document) > 0
   claim terminates
   claim @is_inside(result)
   claim @can_undo(document, result)
@@ -16,45 +16,45 @@ fn History.cut_for(self, document: Doc) -> Map<Doc, Size> {
   claim every other, kept in result { @is_no_older(document, other, kept) }
 
   var cut = Map<Doc, Size>(), followed = Set<ActionId>()
-  var pending: List<(Doc, Size)> = [(document, @entries(document).size - 1)]
+  var pending: List<(Doc, Size)> = [(document, @done_count(document) - 1)]
   while pending.pop() is some((reached, position)) {
     decreases (
-      @stacks.entry_list().sum(stack => cut.get(stack.key) else stack.value.size),
+      @stacks.entry_list().sum(stack => cut.get(stack.key) else @cursor(stack.key)),
       pending.size,
     )
     invariant @is_inside(cut)
-    invariant every place in pending { place.1 < @stack(place.0).size }
+    invariant every place in pending { place.1 < @cursor(place.0) }
     invariant @is_forced(document, cut)
     invariant every place in pending { @is_forced_at(document, place.0, place.1) }
     invariant every other, kept in cut { @is_no_older(document, other, kept) }
     invariant every place in pending { @is_no_older(document, place.0, place.1) }
-    invariant is_covered(cut, pending, document, @stack(document).size - 1)
+    invariant @is_covered(cut, pending, document, @cursor(document) - 1)
     invariant every action, link in @links {
       if followed.has(action) {
-        every other, at in link.positions { is_covered(cut, pending, other, at) }
+        every other, at in link.positions { @is_covered(cut, pending, other, at) }
       }
     }
 
     invariant every action, link in @links {
       every other, at in link.positions {
-        if undoes(cut, other, at) { followed.has(action) }
+        if @moves(cut, other, at) { followed.has(action) }
       }
     }
 
     stack = @entries(reached)
-    kept = cut.get(reached) else stack.size
+    kept = cut.get(reached) else @done_count(reached)
     if position >= kept { continue }
     cut[reached] = position
     spec pending_before = pending
     spec followed_before = followed
     for at in position..kept {
       invariant every place in pending_before { pending.has(place) }
-      invariant every place in pending { place.1 < @stack(place.0).size }
+      invariant every place in pending { place.1 < @cursor(place.0) }
       invariant every place in pending { @is_forced_at(document, place.0, place.1) }
       invariant every place in pending { @is_no_older(document, place.0, place.1) }
       invariant every action, link in @links {
         if followed.has(action) {
-          every other, other_at in link.positions { is_covered(cut, pending, other, other_at) }
+          every other, other_at in link.positions { @is_covered(cut, pending, other, other_at) }
         }
       }
 
@@ -97,7 +97,7 @@ fn goes_first<Doc: Key + Copy + Owned>(one: Place<Doc>, other: Place<Doc>) -> Bo
 // Returns the steps that a cut undoes, newest first.
 fn History.steps_above(self, cut: Map<Doc, Size>) -> List<Step<Doc>> {
   proved require @is_inside(cut)
-  claim every document, kept in cut { @lists_range(result, document, kept, @stack(document).size) }
+  claim every document, kept in cut { @lists_range(result, document, kept, @cursor(document)) }
   claim every step in result { @is_above(cut, step) }
   claim is_newest_first(result) and @is_in_turn(result)
   claim has_no_repeats(result)
@@ -132,7 +132,7 @@ fn History.places_above(self, cut: Map<Doc, Size>) -> List<Place<Doc>> {
   proved require @is_inside(cut)
   claim every place in result { @is_place_above(cut, place) }
   claim @are_distinct(result)
-  claim every document, kept in cut { @has_places(result, document, kept, @stack(document).size) }
+  claim every document, kept in cut { @has_places(result, document, kept, @cursor(document)) }
 
   var places = List<Place<Doc>>(), listed = Set<ActionId>()
   for document, kept in cut {
@@ -146,7 +146,7 @@ fn History.places_above(self, cut: Map<Doc, Size>) -> List<Place<Doc>> {
 
     spec before = places
     stack = @entries(document)
-    for at in kept..stack.size {
+    for at in kept..@done_count(document) {
       invariant every place in places { @is_place_above(cut, place) }
       invariant every action in listed {
         any place in places { place.action == action }

@@ -2,9 +2,15 @@
 
 part of crossundo
 
-// A document's entries. Claims use this and not `entries`, because an importer's release won't
-// assume that ordinary code in a claim returns, and would then refuse the guards that rely on it.
+// A document's entries, done or undone. Claims use this and not `entries`, because an importer's
+// release won't assume that ordinary code in a claim returns, and would then refuse the guards that
+// rely on it.
 spec fn History.stack(self, document: Doc) -> [Entry<Change>] { list_at(@stacks, document) }
+
+// How many of a document's entries are done. The rest are undone.
+spec fn History.cursor(self, document: Doc) -> Int {
+  @cursors.get(document) else @stack(document).size
+}
 
 // Each stack is in the order that its steps were recorded in.
 spec fn is_in_order<Doc: Key + Copy + Owned, Change: Owned>(
@@ -61,26 +67,44 @@ spec fn entries_agree<Doc: Key + Copy + Owned, Change: Owned>(
   }
 }
 
-// Whether a cut undoes the entry at this position.
-spec fn undoes<Doc: Key + Copy + Owned>(cut: Map<Doc, Size>, document: Doc, at: Int) -> Bool {
-  cut.get(document) is some(kept) and kept <= at
+// Each shared step is done in all of its documents, or undone in them all.
+spec fn links_are_whole<Doc: Key + Copy + Owned>(
+  links: Map<ActionId, Link<Doc>>,
+  cursors: Map<Doc, Size>,
+) -> Bool {
+  every _, link in links {
+    every one, one_at in link.positions {
+      every other, other_at in link.positions {
+        is_undone(cursors, one, one_at) == is_undone(cursors, other, other_at)
+      }
+    }
+  }
 }
 
-spec fn undoes_all<Doc: Key + Copy + Owned>(cut: Map<Doc, Size>, link: Link<Doc>) -> Bool {
-  every document, at in link.positions { undoes(cut, document, at) }
+spec fn is_undone<Doc: Key + Copy + Owned>(
+  cursors: Map<Doc, Size>,
+  document: Doc,
+  at: Int,
+) -> Bool {
+  cursors.get(document) is some(kept) and kept <= at
+}
+
+// Whether a cut takes the cursor past the entry at this position.
+spec fn History.moves(self, cut: Map<Doc, Size>, document: Doc, at: Int) -> Bool {
+  cut.get(document) is some(kept) and (kept <= at) != (@cursor(document) <= at)
 }
 
 // The cut undoes something in each document that it names.
 spec fn History.is_inside(self, cut: Map<Doc, Size>) -> Bool {
-  every document, kept in cut { kept < @stack(document).size }
+  every document, kept in cut { kept < @cursor(document) }
 }
 
-// The cut undoes each shared step in all of its documents or in none.
+// The cut moves each shared step in all of its documents or in none.
 spec fn History.is_whole(self, cut: Map<Doc, Size>) -> Bool {
   every _, link in @links {
     every one, one_at in link.positions {
       every other, other_at in link.positions {
-        undoes(cut, one, one_at) == undoes(cut, other, other_at)
+        @moves(cut, one, one_at) == @moves(cut, other, other_at)
       }
     }
   }
@@ -88,13 +112,13 @@ spec fn History.is_whole(self, cut: Map<Doc, Size>) -> Bool {
 
 // The cut is a legal way to undo this document's latest step.
 spec fn History.can_undo(self, requested: Doc, cut: Map<Doc, Size>) -> Bool {
-  undoes(cut, requested, @stack(requested).size - 1) and @is_whole(cut)
+  @moves(cut, requested, @cursor(requested) - 1) and @is_whole(cut)
 }
 
 // There's no legal way to undo the request that keeps this entry.
 spec fn History.is_forced_at(self, requested: Doc, document: Doc, at: Int) -> Bool {
   every cut: Map<Doc, Size> {
-    if @can_undo(requested, cut) { undoes(cut, document, at) }
+    if @can_undo(requested, cut) { @moves(cut, document, at) }
   }
 }
 
@@ -166,7 +190,7 @@ spec fn History.is_forced_step(self, requested: Doc, step: Step<Doc>) -> Bool {
 // The last step is the requested document's latest.
 spec fn History.ends_with_request(self, requested: Doc, steps: [Step<Doc>]) -> Bool {
   steps.last() is some(step)
-    and @stack(requested).last() is some(entry)
+    and @stack(requested).get(@cursor(requested) - 1) is some(entry)
     and @describes(step, requested, entry)
 }
 
@@ -216,15 +240,36 @@ spec fn touches<Doc: Key + Copy + Owned>(steps: [Step<Doc>], document: Doc) -> B
   any step in steps { step.documents.has(document) }
 }
 
-// The stack lost entries only from its end, and `undone` has all their changes, in reverse order.
-spec fn is_rolled_back<Change: Owned>(
-  before: [Entry<Change>],
-  after: [Entry<Change>],
-  undone: [Frozen<Change>],
+// What holds once a plan has run, and has handed back these changes.
+spec fn History.carries_out(
+  self,
+  after: History<Doc, Change>,
+  steps: [Step<Doc>],
+  changes: Changes<Doc, Change>,
 ) -> Bool {
-  after.size <= before.size
-    and identical(after, before[..after.size])
-    and identical(undone, changes_in(before[after.size..]).reversed())
+  // The entries that a cursor passes are exactly those of the approved steps.
+  (every document, stack in @stacks {
+    every at in 0..stack.size {
+      ((at < @cursor(document)) != (at < after.cursor(document))) == @lists(steps, document, at)
+    }
+  })
+    // No other document changes or is named, since a caller may open or save each one that is.
+    and (every document: Doc {
+      changes.has(document) == (after.cursor(document) != @cursor(document))
+    })
+    and (every document, _ in changes { touches(steps, document) and not @closed.has(document) })
+    // A step that has lost a document stays as it is.
+    and every _, link in @links {
+      link.forgotten.is_empty() or every document, at in link.positions {
+        (at < @cursor(document)) == (at < after.cursor(document))
+      }
+    }
+}
+
+// The changes that a document's cursor passes on its way to this position, in that order.
+spec fn History.changes_to(self, document: Doc, kept: Int) -> [Frozen<Change>] {
+  if not 0 <= kept <= @cursor(document) { return [] }
+  changes_in(@stack(document)[kept..@cursor(document)]).reversed()
 }
 
 spec fn changes_in<Change: Owned>(entries: [Entry<Change>]) -> [Frozen<Change>] {
@@ -236,6 +281,70 @@ spec fn list_at<Doc: Key + Copy + Owned, Item: Owned>(
   document: Doc,
 ) -> [Item] {
   if lists.get(document) is some(list) { list } else { [] }
+}
+
+spec fn is_changed<Doc: Key + Copy + Owned, Change: Owned>(
+  changes: [(Doc, Change)],
+  document: Doc,
+) -> Bool {
+  any made in changes { made.0 == document }
+}
+
+// The entries that a document keeps when these changes are recorded.
+spec fn History.kept_by(self, changes: [(Doc, Change)], document: Doc) -> [Entry<Change>] {
+  if is_changed(changes, document) {
+    @stack(document)[..@cursor(document)]
+  } else {
+    @stack(document)
+  }
+}
+
+// A document that's changed has lost its undone entries, and any other is as it was.
+spec fn History.is_cleared(
+  self,
+  after: History<Doc, Change>,
+  changes: [(Doc, Change)],
+  document: Doc,
+) -> Bool {
+  identical(after.stack(document), @kept_by(changes, document))
+    and after.cursors.get(document)
+      == if is_changed(changes, document) { none } else { @cursors.get(document) }
+}
+
+// A document that's changed has the new entry in place of its undone ones, and any other is as it
+// was.
+spec fn History.records(
+  self,
+  after: History<Doc, Change>,
+  action: ActionId,
+  label: Str,
+  document: Doc,
+  changes: [(Doc, Change)],
+) -> Bool {
+  is_recorded(@kept_by(changes, document), after.stack(document), action, label, document, changes)
+    and after.cursor(document)
+      == @cursor(document) + if is_changed(changes, document) { 1 } else { 0 }
+}
+
+// Whether recording these changes drops the entry at this position.
+spec fn History.drops(self, changes: [(Doc, Change)], document: Doc, at: Int) -> Bool {
+  is_changed(changes, document) and at >= @cursor(document)
+}
+
+// What's left of a link once these changes are recorded. It loses just the documents where its
+// entry is dropped, and remembers them.
+spec fn History.leaves(self, now: Link<Doc>?, was: Link<Doc>, changes: [(Doc, Change)]) -> Bool {
+  link = now else return every document, at in was.positions { @drops(changes, document, at) }
+  (identical(link, was) or any document, at in was.positions { @drops(changes, document, at) })
+    and (every document, at in link.positions { was.positions.get(document) == at })
+    and (every document, at in was.positions {
+      link.positions.has(document) != @drops(changes, document, at)
+    })
+    and every document: Doc {
+      link.forgotten.has(document)
+        == (was.forgotten.has(document)
+          or (was.positions.has(document) and not link.positions.has(document)))
+    }
 }
 
 // The stack gained one entry, which has the label, and all the changes to this document in their
@@ -258,7 +367,7 @@ spec fn is_recorded<Doc: Key + Copy + Owned, Change: Owned>(
     and every at, made in mine { identical(after[before.size].changes[at].value, made.1) }
 }
 
-// What's left of a link once a document is forgotten. It only goes if it had no other document.
+// What's left of a link once it loses a document. It only goes if it had no other document.
 spec fn remembers<Doc: Key + Copy + Owned>(now: Link<Doc>?, was: Link<Doc>, document: Doc) -> Bool {
   link = now
     else return was.positions.has(document)

@@ -3,18 +3,19 @@
 part of crossundo
 
 // The search has either cut below this entry, or has it on its list.
-spec fn is_covered<Doc: Key + Copy + Owned>(
+spec fn History.is_covered(
+  self,
   cut: Map<Doc, Size>,
   pending: [(Doc, Size)],
   document: Doc,
   position: Size,
 ) -> Bool {
-  undoes(cut, document, position) or pending.has((document, position))
+  @moves(cut, document, position) or pending.has((document, position))
 }
 
 // The entry is part of the requested step, or of a newer one. So it's never another piece of it.
 spec fn History.is_no_older(self, requested: Doc, document: Doc, at: Int) -> Bool {
-  latest = @stack(requested).last() else return false
+  latest = @stack(requested).get(@cursor(requested) - 1) else return false
   entry = @stack(document).get(at) else return false
   entry.action > latest.action
     or (entry.action == latest.action and (@links.has(entry.action) or document == requested))
@@ -25,7 +26,7 @@ spec fn History.lists_range(self, steps: [Step<Doc>], document: Doc, start: Int,
 }
 
 spec fn History.is_place_above(self, cut: Map<Doc, Size>, place: Place<Doc>) -> Bool {
-  undoes(cut, place.document, place.at)
+  @moves(cut, place.document, place.at)
     and place.at < @stack(place.document).size
     and @stack(place.document)[place.at].action == place.action
     and @stack(place.document)[place.at].piece == place.piece
@@ -60,7 +61,7 @@ spec fn History.has_places(
 
 spec fn History.is_above(self, cut: Map<Doc, Size>, step: Step<Doc>) -> Bool {
   any document, kept in cut {
-    any at in kept..@stack(document).size { @describes(step, document, @stack(document)[at]) }
+    any at in kept..@cursor(document) { @describes(step, document, @stack(document)[at]) }
   }
 }
 
@@ -75,7 +76,7 @@ proof fn steps_are_forced<Doc: Key + Copy + Owned, Change: Owned>(
   claim every step in steps { history.is_forced_step(requested, step) }
 
   prove every document, kept in cut {
-    every at in kept..history.stack(document).size { history.is_forced_at(requested, document, at) }
+    every at in kept..history.cursor(document) { history.is_forced_at(requested, document, at) }
   }
 }
 
@@ -86,7 +87,7 @@ proof fn requested_is_last<Doc: Key + Copy + Owned, Change: Owned>(
   steps: [Step<Doc>],
   cut: Map<Doc, Size>,
 ) {
-  require history.lists(steps, requested, history.stack(requested).size - 1)
+  require history.lists(steps, requested, history.cursor(requested) - 1)
   require every document, kept in cut { history.is_no_older(requested, document, kept) }
   require every step in steps { history.is_above(cut, step) }
   require history.is_in_turn(steps)
@@ -130,7 +131,7 @@ proof fn step_is_cut<Doc: Key + Copy + Owned, Change: Owned>(
   require 0 <= one_at < history.stack(one).size, 0 <= other_at < history.stack(other).size
   require history.describes(step, one, history.stack(one)[one_at])
   require history.describes(step, other, history.stack(other)[other_at])
-  claim undoes(cut, one, one_at) == undoes(cut, other, other_at)
+  claim history.moves(cut, one, one_at) == history.moves(cut, other, other_at)
 }
 
 // The steps that were approved are the ones that the cut removes.
@@ -144,7 +145,7 @@ proof fn plan_matches_cut<Doc: Key + Copy + Owned, Change: Owned>(
   require history.can_undo(requested, cut), history.is_forced(requested, cut)
   claim every document, stack in history.stacks {
     every at in 0..stack.size {
-      undoes(cut, document, at) == history.lists(steps, document, at)
+      history.moves(cut, document, at) == history.lists(steps, document, at)
     }
   }
 
@@ -155,7 +156,7 @@ proof fn plan_matches_cut<Doc: Key + Copy + Owned, Change: Owned>(
           every other_at, other_entry in other_stack {
             if history.describes(step, one, one_entry)
                 and history.describes(step, other, other_entry) {
-              undoes(cut, one, one_at) == undoes(cut, other, other_at)
+              history.moves(cut, one, one_at) == history.moves(cut, other, other_at)
             }
           }
         }
@@ -175,26 +176,22 @@ proof fn cut_is_unblocked<Doc: Key + Copy + Owned, Change: Owned>(
   require history.is_inside(cut)
   require every document, stack in history.stacks {
     every at in 0..stack.size {
-      undoes(cut, document, at) == history.lists(steps, document, at)
+      history.moves(cut, document, at) == history.lists(steps, document, at)
     }
   }
 
   require history.is_unblocked(steps)
   claim every document, _ in cut { not history.closed.has(document) }
   claim every _, link in history.links {
-    if undoes_all(cut, link) { link.forgotten.is_empty() }
+    link.forgotten.is_empty()
+      or every document, at in link.positions { not history.moves(cut, document, at) }
   }
 
   prove every document, kept in cut { history.lists(steps, document, kept) }
   prove every _, link in history.links {
     every document, at in link.positions {
-      if undoes(cut, document, at) { history.lists(steps, document, at) }
+      if history.moves(cut, document, at) { history.lists(steps, document, at) }
     }
-  }
-
-  prove every _, link in history.links {
-    link.forgotten.is_empty()
-      or not undoes(cut, link.positions.key_at(0), link.positions.value_at(0))
   }
 }
 

@@ -12,6 +12,7 @@ spec fn is_kept<Doc: Key + Copy + Owned, Change: Owned>(
     identical(after.links.get(step.action), before.links.get(step.action))
       and every document in step.documents {
         identical(after.stack(document), before.stack(document))
+          and after.cursor(document) == before.cursor(document)
       }
   }
 }
@@ -24,7 +25,8 @@ spec fn agree_above<Doc: Key + Copy + Owned, Change: Owned>(
 ) -> Bool {
   every document, kept in cut {
     identical(one.stack(document), other.stack(document))
-      and every at in kept..one.stack(document).size {
+      and one.cursor(document) == other.cursor(document)
+      and every at in kept..one.cursor(document) {
         identical(
           one.links.get(one.stack(document)[at].action),
           other.links.get(one.stack(document)[at].action),
@@ -34,7 +36,7 @@ spec fn agree_above<Doc: Key + Copy + Owned, Change: Owned>(
 }
 
 spec fn is_within<Doc: Key + Copy + Owned>(inner: Map<Doc, Size>, outer: Map<Doc, Size>) -> Bool {
-  every document, kept in inner { undoes(outer, document, kept) }
+  every document, kept in inner { is_undone(outer, document, kept) }
 }
 
 // Each history's cut is legal in the other, so neither is lower. The two plans then have the same
@@ -82,7 +84,7 @@ proof fn cut_is_kept<Doc: Key + Copy + Owned, Change: Owned>(
 
   plan_matches_cut(before, requested, steps, cut)
   prove every document, kept in cut {
-    before.lists_range(steps, document, kept, before.stack(document).size)
+    before.lists_range(steps, document, kept, before.cursor(document))
   }
 
   cut_is_touched(before, steps, cut)
@@ -99,7 +101,7 @@ proof fn stays_whole<Doc: Key + Copy + Owned, Change: Owned>(
 
   prove every action, link in other.links {
     every document, at in link.positions {
-      if undoes(cut, document, at) { identical(one.links.get(action), some(link)) }
+      if other.moves(cut, document, at) { identical(one.links.get(action), some(link)) }
     }
   }
 }
@@ -116,7 +118,7 @@ proof fn steps_are_above<Doc: Key + Copy + Owned, Change: Owned>(
 
   prove every document, stack in history.stacks {
     every at in 0..stack.size {
-      if history.is_forced_at(requested, document, at) { undoes(cut, document, at) }
+      if history.is_forced_at(requested, document, at) { history.moves(cut, document, at) }
     }
   }
 }
@@ -137,11 +139,11 @@ proof fn steps_carry_over<Doc: Key + Copy + Owned, Change: Owned>(
   }
 
   prove every document, kept in cut {
-    every at in kept..other.stack(document).size { other.is_forced_at(requested, document, at) }
+    every at in kept..other.cursor(document) { other.is_forced_at(requested, document, at) }
   }
 
   prove every document, kept in cut {
-    other.lists_range(other_steps, document, kept, other.stack(document).size)
+    other.lists_range(other_steps, document, kept, other.cursor(document))
   }
 }
 

@@ -1,5 +1,6 @@
-// Compares the package with a slow model that's written from SPEC.md and NOTES.md. The model keeps
-// one list of all the steps, and finds a plan by applying the rule until it adds nothing.
+// Compares the package with a slow model that's written from SPEC.md, NOTES.md and README.md. The
+// model keeps one list of all the steps, and finds a plan by applying the rule until it adds
+// nothing.
 import crossundo { ActionId, Changes, History, Plan, Refusal, Step }
 import random
 
@@ -14,11 +15,14 @@ data ModelStep {
   label: Text,
   changes: List<(Int, Int)>,
   forgotten: List<Int> = [],
+  undone_at: Int? = none,  // While it's undone, this says how many steps were undone before it.
 }
 
 fn ModelStep.documents(self) -> List<Int> { Set.of(@changes.map(change => change.0)).keys() }
 
 fn ModelStep.touches(self, document: Int) -> Bool { @documents().has(document) }
+
+fn ModelStep.is_done(self) -> Bool { @undone_at is none }
 
 fn ModelStep.summary(self) -> Summary {
   (@action, @label, @documents().sorted(), @forgotten.sorted())
@@ -28,15 +32,21 @@ fn ModelStep.summary(self) -> Summary {
 type Summary = (ActionId, Text, List<Int>, List<Int>)
 
 fn summaries(steps: [Step<Int>]) -> List<Summary> {
-  expect steps.map(step => Int(step.action)).reversed().is_sorted()
   steps.map(step => (step.action, step.label, step.documents.sorted(), step.forgotten.sorted()))
 }
 
-data Model { steps: List<ModelStep> = [], closed: Set<Int> = Set() }
+data Model { steps: List<ModelStep> = [], closed: Set<Int> = Set(), undo_count: Int = 0 }
+
+// Returns what can be redone in a document, with the step that was undone last first.
+fn Model.undone(self, document: Int) -> List<ModelStep> {
+  steps = @steps.filter(step => step.touches(document) and not step.is_done())
+  steps.sorted_by(step => step.undone_at else 0).reversed()
+}
 
 // Returns the steps to undo, oldest first.
 fn Model.plan(self, document: Int) -> List<ModelStep> {
-  requested = @steps.find_last_where(step => step.touches(document)) else return []
+  requested =
+    @steps.find_last_where(step => step.touches(document) and step.is_done()) else return []
   var chosen: List<Int> = [requested]
   while @find_obstacle(chosen) is some(obstacle) { chosen.push(obstacle) }
   chosen.sorted().map(at => @steps[at])
@@ -47,7 +57,7 @@ fn Model.find_obstacle(self, chosen: [Int]) -> Int? {
   for earlier in chosen {
     for later in earlier + 1..@steps.size {
       overlaps = @steps[earlier].documents().any(document => @steps[later].touches(document))
-      if overlaps and not chosen.has(later) { return later }
+      if overlaps and @steps[later].is_done() and not chosen.has(later) { return later }
     }
   }
 
@@ -61,7 +71,7 @@ fn Model.split(edit self, action: ActionId) -> Bool {
   whole = @steps.remove(at)
   for document in whole.documents() {
     changes = whole.changes.filter(change => change.0 == document)
-    @steps.insert(at, ModelStep { action, label: whole.label, changes })
+    @steps.insert(at, ModelStep { ..whole, changes, forgotten: [] })
   }
 
   true
@@ -69,8 +79,14 @@ fn Model.split(edit self, action: ActionId) -> Bool {
 
 fn Model.forget(edit self, document: Int) {
   @closed.swap_remove(document)
+  @drop(document, _ => true)
+}
+
+// Takes some of a document's steps out of it.
+fn Model.drop(edit self, document: Int, is_dropped: fn(ModelStep) -> Bool) {
   for edit step in @steps {
-    if step.touches(document) { step.forgotten.push(document) }
+    if not step.touches(document) or not is_dropped(step) { continue }
+    step.forgotten.push(document)
     step.changes.retain(change => change.0 != document)
   }
 
@@ -118,8 +134,9 @@ fn Session.run(edit self, call: Call) {
       looks_shared = List
         .filled_by(document_count, document => document)
         .any(
-          document => @history.steps(document)
-            .any(step => step.action == action and step.is_shared())
+          document => (@history.steps(document) + @history.redo_steps(document)).any(
+            step => step.action == action and step.is_shared()
+          )
         )
       was_shared = @model.split(action)
       expect looks_shared == was_shared
@@ -140,10 +157,13 @@ fn Session.run(edit self, call: Call) {
   }
 
   for document in 0..document_count {
-    expected = @model.steps.filter(step => step.touches(document)).reversed()
+    expected = @model.steps.filter(step => step.touches(document) and step.is_done()).reversed()
     steps = @history.steps(document)
     expect summaries(steps) == expected.map(step => step.summary())
     expect @history.latest(document) == steps.first()
+    undone = @history.redo_steps(document)
+    expect summaries(undone) == @model.undone(document).map(step => step.summary())
+    expect @history.next_redo(document) == undone.first()
     expect @history.is_closed(document) == @model.closed.has(document)
   }
 
@@ -163,6 +183,7 @@ fn Session.new_change(edit self) -> Int {
 fn Session.note_action(edit self, action: ActionId, label: Str, take changes: List<(Int, Int)>) {
   expect not @actions.has(action)
   @actions.push(action)
+  for (document, _) in changes { @model.drop(document, step => not step.is_done()) }
   if not changes.is_empty() { @model.steps.push(ModelStep { action, label, changes }) }
 }
 
@@ -211,7 +232,11 @@ fn Session.approve(edit self, proposal: Proposal) {
   }
 
   expect refusal is none and undone == expected
-  @model.steps.retain(step => not proposal.steps.has(step))
+  for edit step in reverse @model.steps {
+    if not proposal.steps.has(step) { continue }
+    step.undone_at = @model.undo_count
+    @model.undo_count += 1
+  }
 }
 
 test "it agrees with the model on any calls" (calls: List<Call>) {

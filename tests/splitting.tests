@@ -42,9 +42,21 @@ test "only a shared step that's still in the history can be split" {
   var history = Edits.new()
   local = act(edit history, "type", "aa")
   split = act(edit history, "rename", "ab")
-  undone = act(edit history, "move", "ab")
+  dropped = act(edit history, "move", "ab")
   history.split(split)
   _ = undo_in(edit history, "a")
-  action = each(local, split, undone)
+  act(edit history, "paste", "ab")
+  action = each(local, split, dropped)
   expect history.split(action) fails NotShared { action }
+}
+
+test "an undone step can be split, and its pieces stay undone in their places" {
+  var history = history_of("type:b")
+  rename = act(edit history, "rename", "ab")
+  act(edit history, "paste", "b")
+  _ = undo_in(edit history, "a")
+  history.split(rename)
+  expect outline(history.redo_steps("a")) == "rename:a" and history.latest("a") is none
+  expect outline(history.redo_steps("b")) == "rename:b paste:b"
+  expect outline(history.steps("b")) == "type:b"
 }
