@@ -29,6 +29,10 @@ pub fn Step.is_shared(self) -> Bool { @documents.size + @forgotten.size > 1 }
 // them in. So the last is the one that was asked for, and the others stand in its way.
 pub data Plan<Doc: Key + Copy + Owned> { document: Doc, steps: List<Step<Doc>> }
 
+// What a redo in `document` would bring back. The steps are oldest first, so again the last is the
+// one that was asked for. It's a type of its own so that neither plan can be run as the other.
+pub data RedoPlan<Doc: Key + Copy + Owned> { document: Doc, steps: List<Step<Doc>> }
+
 // The changes that a plan hands back, for each document that it touches.
 pub type Changes<Doc: Key + Copy + Owned, Change: Owned> = Map<Doc, List<Frozen<Change>>>
 
@@ -262,7 +266,7 @@ pub fn History.redo_steps(self, document: Doc) -> List<Step<Doc>> {
 pub fn History.plan_undo(self, document: Doc) -> Plan<Doc>? {
   claim (result is none) == (@cursor(document) == 0)
   claim if result is some(plan) {
-    plan.document == document and @is_plan_for(document, plan.steps)
+    plan.document == document and @is_plan_for(:undo, document, plan.steps)
   }
 
   claim if result is some(plan) {
@@ -270,18 +274,30 @@ pub fn History.plan_undo(self, document: Doc) -> Plan<Doc>? {
   }
 
   if @done_count(document) == 0 { return none }
-  cut = @cut_for(document)
-  steps = @steps_above(cut)
-  proof steps_are_forced(self, document, steps, cut)
-  proof requested_is_last(self, document, steps, cut)
-  Plan { document, steps }
+  Plan { document, steps: @steps_for(:undo, document) }
+}
+
+// Works out what it would take to redo a document's next step, or returns none if it has nothing to
+// redo. The time that this takes depends on the size of the plan, and not of the history.
+pub fn History.plan_redo(self, document: Doc) -> RedoPlan<Doc>? {
+  claim (result is none) == (@cursor(document) == @stack(document).size)
+  claim if result is some(plan) {
+    plan.document == document and @is_plan_for(:redo, document, plan.steps)
+  }
+
+  claim if result is some(plan) {
+    every step in plan.steps { step.is_shared() == @links.has(step.action) }
+  }
+
+  if @done_count(document) == @entries(document).size { return none }
+  RedoPlan { document, steps: @steps_for(:redo, document) }
 }
 
 // Says why `undo` would refuse this plan now, or returns none if it wouldn't.
 pub fn History.refusal(self, plan: Plan<Doc>) -> Refusal<Doc>? {
   claim (result is none) == (@plan_undo(plan.document) == plan and @is_unblocked(plan.steps))
   claim if result is none {
-    @cursor(plan.document) > 0 and @is_plan_for(plan.document, plan.steps)
+    @cursor(plan.document) > 0 and @is_plan_for(:undo, plan.document, plan.steps)
   }
 
   // The reason is the first that applies, and it lists just what's in the way.
@@ -354,11 +370,11 @@ pub fn History.undo(edit self, plan: Plan<Doc>) -> Changes<Doc, Change> fails Re
 
   if @refusal(plan) is some(refusal) { fail refusal }
 
-  cut = @cut_for(plan.document)
-  proof plan_matches_cut(self, plan.document, plan.steps, cut)
-  proof cut_is_unblocked(self, plan.steps, cut)
+  cut = @cut_for(:undo, plan.document)
+  proof plan_matches_cut(self, :undo, plan.document, plan.steps, cut)
+  proof cut_is_unblocked(self, :undo, plan.steps, cut)
   prove every document, kept in cut { @lists(plan.steps, document, kept) }
-  proof cut_is_touched(self, plan.steps, cut)
+  proof cut_is_touched(self, :undo, plan.steps, cut)
   changes = @changes_for(cut)
   @move_to(cut)
   changes

@@ -33,19 +33,19 @@ fn is_stale_after(edit history: History<Int, Int>, plan: Plan<Int>, work: Work) 
 
   if history.refusal(plan) is some(:stale) { return true }
   spec before = history
-  cut = history.cut_for(plan.document)  // Only the proof uses the two cuts.
+  cut = history.cut_for(:undo, plan.document)  // Only the proof uses the two cuts.
   perform(edit history, work, plan)
   now = history.plan_undo(plan.document) else return true
-  cut_now = history.cut_for(plan.document)
+  cut_now = history.cut_for(:undo, plan.document)
   prove if is_unrelated(work, plan.steps) { now.steps == plan.steps } by {
-    plan_is_kept(before, history, plan.document, plan.steps, now.steps, cut, cut_now)
+    plan_is_kept(before, history, :undo, plan.document, plan.steps, now.steps, cut, cut_now)
   }
 
   history.refusal(plan) is some(:stale)
 }
 
 fn perform(edit history: History<Int, Int>, work: Work, plan: Plan<Int>) {
-  proved require every step in plan.steps { history.is_forced_step(plan.document, step) }
+  proved require every step in plan.steps { history.is_forced_step(:undo, plan.document, step) }
   claim if is_unrelated(work, plan.steps) { is_kept(old history, history, plan.steps) }
 
   match work {

@@ -4,7 +4,7 @@ part of crossundo
 
 // Returns the changes that a cut undoes in each document, newest first.
 fn History.changes_for(self, cut: Map<Doc, Size>) -> Changes<Doc, Change> {
-  proved require @is_inside(cut)
+  proved require @is_inside(:undo, cut)
   claim every document: Doc { result.has(document) == cut.has(document) }
   claim every document, kept in cut {
     identical(list_at(result, document), @changes_to(document, kept))
@@ -37,7 +37,7 @@ fn newest_first<Change: Owned>(entries: [Entry<Change>]) -> List<Frozen<Change>>
 }
 
 fn History.move_to(edit self, cut: Map<Doc, Size>) {
-  proved require @is_inside(cut), @is_whole(cut)
+  proved require @is_inside(:undo, cut), @is_whole(cut)
   claim identical(self, History { ..old self, cursors: @cursors })
   claim every document: Doc {
     @cursor(document) == (cut.get(document) else (old self).cursor(document))

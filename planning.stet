@@ -1,34 +1,56 @@
-// Finds the steps that an undo forces.
+// Finds the steps that an undo or a redo forces.
 //
-// A document's steps are undone from the end, so any undo can be described by a cut, which says how
-// many entries stay done in each document. A document that isn't in the cut stays as it is.
+// A document's steps are undone and redone in order, so either can be described by a cut, which
+// says how many entries are done in each document afterwards. One that isn't in the cut stays as it
+// is.
 
 part of crossundo
 
-// Returns the highest cut that undoes this document's latest step and leaves no shared step half
-// undone. It starts just below that step, and goes lower only where a shared step needs it to.
-fn History.cut_for(self, document: Doc) -> Map<Doc, Size> {
-  proved require @cursor(document) > 0
-  claim terminates
-  claim @is_inside(result)
-  claim @can_undo(document, result)
-  claim @is_forced(document, result)
-  claim every other, kept in result { @is_no_older(document, other, kept) }
+type Direction = undo | redo
 
+// Returns the steps of the plan that this request gives, in the order to carry them out.
+fn History.steps_for(self, direction: Direction, document: Doc) -> List<Step<Doc>> {
+  proved require @has_next(direction, document)
+  claim @is_plan_for(direction, document, result)
+  claim every step in result { step.is_shared() == @links.has(step.action) }
+
+  cut = @cut_for(direction, document)
+  steps = @steps_in(direction, cut)
+  proof steps_are_forced(self, direction, document, steps, cut)
+  proof requested_is_last(self, direction, document, steps, cut)
+  steps
+}
+
+// Returns the nearest cut that moves this document's next step and leaves no shared step half
+// moved. It starts just past that step, and goes further only where a shared step needs it to.
+fn History.cut_for(self, direction: Direction, document: Doc) -> Map<Doc, Size> {
+  proved require @has_next(direction, document)
+  claim terminates
+  claim @is_inside(direction, result)
+  claim @fulfills(direction, document, result)
+  claim @is_forced(direction, document, result)
+  claim every other, kept in result {
+    @is_no_later(direction, document, other, furthest(direction, kept))
+  }
+
+  next = if direction is :undo { @done_count(document) - 1 } else { @done_count(document) }
   var cut = Map<Doc, Size>(), followed = Set<ActionId>()
-  var pending: List<(Doc, Size)> = [(document, @done_count(document) - 1)]
+  var pending: List<(Doc, Size)> = [(document, next)]
   while pending.pop() is some((reached, position)) {
     decreases (
-      @stacks.entry_list().sum(stack => cut.get(stack.key) else @cursor(stack.key)),
+      @stacks.entry_list().sum(stack => @left_beyond(direction, cut, stack.key)),
       pending.size,
     )
-    invariant @is_inside(cut)
-    invariant every place in pending { place.1 < @cursor(place.0) }
-    invariant @is_forced(document, cut)
-    invariant every place in pending { @is_forced_at(document, place.0, place.1) }
-    invariant every other, kept in cut { @is_no_older(document, other, kept) }
-    invariant every place in pending { @is_no_older(document, place.0, place.1) }
-    invariant @is_covered(cut, pending, document, @cursor(document) - 1)
+    invariant @is_inside(direction, cut)
+    invariant every place in pending { @can_move(direction, place.0, place.1) }
+    invariant @is_forced(direction, document, cut)
+    invariant every place in pending { @is_forced_at(direction, document, place.0, place.1) }
+    invariant every other, kept in cut {
+      @is_no_later(direction, document, other, furthest(direction, kept))
+    }
+
+    invariant every place in pending { @is_no_later(direction, document, place.0, place.1) }
+    invariant @is_covered(cut, pending, document, next)
     invariant every action, link in @links {
       if followed.has(action) {
         every other, at in link.positions { @is_covered(cut, pending, other, at) }
@@ -43,15 +65,17 @@ fn History.cut_for(self, document: Doc) -> Map<Doc, Size> {
 
     stack = @entries(reached)
     kept = cut.get(reached) else @done_count(reached)
-    if position >= kept { continue }
-    cut[reached] = position
+    start: Size = if direction is :undo { position } else { kept }
+    end: Size = if direction is :undo { kept } else { position + 1 }
+    if start >= end { continue }
+    cut[reached] = if direction is :undo { start } else { end }
     spec pending_before = pending
     spec followed_before = followed
-    for at in position..kept {
+    for at in start..end {
       invariant every place in pending_before { pending.has(place) }
-      invariant every place in pending { place.1 < @cursor(place.0) }
-      invariant every place in pending { @is_forced_at(document, place.0, place.1) }
-      invariant every place in pending { @is_no_older(document, place.0, place.1) }
+      invariant every place in pending { @can_move(direction, place.0, place.1) }
+      invariant every place in pending { @is_forced_at(direction, document, place.0, place.1) }
+      invariant every place in pending { @is_no_later(direction, document, place.0, place.1) }
       invariant every action, link in @links {
         if followed.has(action) {
           every other, other_at in link.positions { @is_covered(cut, pending, other, other_at) }
@@ -59,7 +83,7 @@ fn History.cut_for(self, document: Doc) -> Map<Doc, Size> {
       }
 
       invariant every action in followed_before { followed.has(action) }
-      invariant every seen in position..at {
+      invariant every seen in start..at {
         if @links.has(stack[seen].action) { followed.has(stack[seen].action) }
       }
 
@@ -90,23 +114,31 @@ data Place<Doc: Key + Copy + Owned> { action: ActionId, piece: Size, document: D
 
 // Ties are broken by what was recorded, and not by how the search went, since a plan whose order
 // changed would be stale.
-fn goes_first<Doc: Key + Copy + Owned>(one: Place<Doc>, other: Place<Doc>) -> Bool {
-  one.action > other.action or (one.action == other.action and one.piece < other.piece)
+fn goes_first<Doc: Key + Copy + Owned>(
+  direction: Direction,
+  one: Place<Doc>,
+  other: Place<Doc>,
+) -> Bool {
+  if one.action == other.action { return one.piece < other.piece }
+  if direction is :undo { one.action > other.action } else { one.action < other.action }
 }
 
-// Returns the steps that a cut undoes, newest first.
-fn History.steps_above(self, cut: Map<Doc, Size>) -> List<Step<Doc>> {
-  proved require @is_inside(cut)
-  claim every document, kept in cut { @lists_range(result, document, kept, @cursor(document)) }
-  claim every step in result { @is_above(cut, step) }
-  claim is_newest_first(result) and @is_in_turn(result)
+// Returns the steps that a cut moves, newest first for an undo and oldest first for a redo.
+fn History.steps_in(self, direction: Direction, cut: Map<Doc, Size>) -> List<Step<Doc>> {
+  proved require @is_inside(direction, cut)
+  claim every document, kept in cut {
+    @lists_range(result, document, @low(document, kept), @high(document, kept))
+  }
+
+  claim every step in result { @is_step_in(cut, step) }
+  claim is_by_age(direction, result) and @is_in_turn(direction, result)
   claim has_no_repeats(result)
 
-  var places = @places_above(cut), steps = List<Step<Doc>>()
-  places.sort_with(goes_first)
+  var places = @places_in(direction, cut), steps = List<Step<Doc>>()
+  places.sort_with((one, other) => goes_first(direction, one, other))
   prove @are_distinct(places)
   prove every later in 0..places.size {
-    every earlier in 0..later { goes_first(places[earlier], places[later]) }
+    every earlier in 0..later { goes_first(direction, places[earlier], places[later]) }
   }
 
   steps.reserve(places.size)
@@ -127,27 +159,30 @@ fn History.steps_above(self, cut: Map<Doc, Size>) -> List<Step<Doc>> {
   steps
 }
 
-// Returns one place for each step that a cut undoes.
-fn History.places_above(self, cut: Map<Doc, Size>) -> List<Place<Doc>> {
-  proved require @is_inside(cut)
-  claim every place in result { @is_place_above(cut, place) }
+// Returns one place for each step that a cut moves.
+fn History.places_in(self, direction: Direction, cut: Map<Doc, Size>) -> List<Place<Doc>> {
+  proved require @is_inside(direction, cut)
+  claim every place in result { @is_place_in(cut, place) }
   claim @are_distinct(result)
-  claim every document, kept in cut { @has_places(result, document, kept, @cursor(document)) }
+  claim every document, kept in cut {
+    @has_places(result, document, @low(document, kept), @high(document, kept))
+  }
 
   var places = List<Place<Doc>>(), listed = Set<ActionId>()
   for document, kept in cut {
     invariant @are_distinct(places)
     invariant every place in places { not _rest.has(place.document) }
     invariant every place in places { listed.has(place.action) or not @links.has(place.action) }
-    invariant every place in places { @is_place_above(cut, place) }
+    invariant every place in places { @is_place_in(cut, place) }
     invariant every action in listed {
       any place in places { place.action == action }
     }
 
     spec before = places
     stack = @entries(document)
-    for at in kept..@done_count(document) {
-      invariant every place in places { @is_place_above(cut, place) }
+    cursor = @done_count(document)
+    for at in min(kept, cursor)..max(kept, cursor) {
+      invariant every place in places { @is_place_in(cut, place) }
       invariant every action in listed {
         any place in places { place.action == action }
       }
@@ -159,7 +194,7 @@ fn History.places_above(self, cut: Map<Doc, Size>) -> List<Place<Doc>> {
       }
 
       invariant every place in places { listed.has(place.action) or not @links.has(place.action) }
-      invariant @has_places(places, document, kept, at)
+      invariant @has_places(places, document, @low(document, kept), at)
 
       entry = stack[at]
       if not @links.has(entry.action) or listed.add(entry.action) {

@@ -94,9 +94,28 @@ spec fn History.moves(self, cut: Map<Doc, Size>, document: Doc, at: Int) -> Bool
   cut.get(document) is some(kept) and (kept <= at) != (@cursor(document) <= at)
 }
 
-// The cut undoes something in each document that it names.
-spec fn History.is_inside(self, cut: Map<Doc, Size>) -> Bool {
-  every document, kept in cut { kept < @cursor(document) }
+// Whether there's an entry at this position that's done, for an undo, or undone, for a redo.
+spec fn History.can_move(self, direction: Direction, document: Doc, at: Int) -> Bool {
+  0 <= at < @stack(document).size and (at < @cursor(document)) == (direction is :undo)
+}
+
+// The position of the entry that a request in this document asks for.
+spec fn History.next(self, direction: Direction, document: Doc) -> Int {
+  if direction is :undo { @cursor(document) - 1 } else { @cursor(document) }
+}
+
+spec fn History.has_next(self, direction: Direction, document: Doc) -> Bool {
+  @can_move(direction, document, @next(direction, document))
+}
+
+// The position of the last entry that a cursor passes on its way to `kept`.
+spec fn furthest(direction: Direction, kept: Int) -> Int {
+  if direction is :undo { kept } else { kept - 1 }
+}
+
+// The cut moves something, in this direction, in each document that it names.
+spec fn History.is_inside(self, direction: Direction, cut: Map<Doc, Size>) -> Bool {
+  every document, kept in cut { @can_move(direction, document, furthest(direction, kept)) }
 }
 
 // The cut moves each shared step in all of its documents or in none.
@@ -110,21 +129,29 @@ spec fn History.is_whole(self, cut: Map<Doc, Size>) -> Bool {
   }
 }
 
-// The cut is a legal way to undo this document's latest step.
-spec fn History.can_undo(self, requested: Doc, cut: Map<Doc, Size>) -> Bool {
-  @moves(cut, requested, @cursor(requested) - 1) and @is_whole(cut)
+// The cut is a legal way to undo or redo this document's next step.
+spec fn History.fulfills(self, direction: Direction, requested: Doc, cut: Map<Doc, Size>) -> Bool {
+  @moves(cut, requested, @next(direction, requested)) and @is_whole(cut)
 }
 
-// There's no legal way to undo the request that keeps this entry.
-spec fn History.is_forced_at(self, requested: Doc, document: Doc, at: Int) -> Bool {
+// There's no legal way to carry out the request that leaves this entry as it is.
+spec fn History.is_forced_at(
+  self,
+  direction: Direction,
+  requested: Doc,
+  document: Doc,
+  at: Int,
+) -> Bool {
   every cut: Map<Doc, Size> {
-    if @can_undo(requested, cut) { @moves(cut, document, at) }
+    if @fulfills(direction, requested, cut) { @moves(cut, document, at) }
   }
 }
 
-// Every legal way to undo the request undoes all that this cut does.
-spec fn History.is_forced(self, requested: Doc, cut: Map<Doc, Size>) -> Bool {
-  every document, kept in cut { @is_forced_at(requested, document, kept) }
+// Every legal way to carry out the request moves all that this cut does.
+spec fn History.is_forced(self, direction: Direction, requested: Doc, cut: Map<Doc, Size>) -> Bool {
+  every document, kept in cut {
+    @is_forced_at(direction, requested, document, furthest(direction, kept))
+  }
 }
 
 // The step is the one that this entry belongs to, with its label, all of its documents and no
@@ -145,13 +172,21 @@ spec fn History.lists(self, steps: [Step<Doc>], document: Doc, at: Int) -> Bool 
     and any step in steps { @describes(step, document, @stack(document)[at]) }
 }
 
-spec fn is_newest_first<Doc: Key + Copy + Owned>(steps: [Step<Doc>]) -> Bool {
-  every at in 1..steps.size { steps[at - 1].action >= steps[at].action }
+// An undo takes newer actions first, and a redo takes older ones first.
+spec fn is_sooner(direction: Direction, one: ActionId, other: ActionId) -> Bool {
+  if direction is :undo { one > other } else { one < other }
 }
 
-// The first step is newer, or else they're pieces of one action and its piece number is lower.
-spec fn History.comes_before(self, one: Step<Doc>, other: Step<Doc>) -> Bool {
-  one.action > other.action
+spec fn is_by_age<Doc: Key + Copy + Owned>(direction: Direction, steps: [Step<Doc>]) -> Bool {
+  every at in 1..steps.size {
+    not is_sooner(direction, steps[at].action, steps[at - 1].action)
+  }
+}
+
+// The first step's action is taken sooner, or else they're pieces of one action and its piece
+// number is lower.
+spec fn History.comes_before(self, direction: Direction, one: Step<Doc>, other: Step<Doc>) -> Bool {
+  is_sooner(direction, one.action, other.action)
     or (one.action == other.action and every one_document, one_stack in @stacks {
       every other_document, other_stack in @stacks {
         every one_entry in one_stack {
@@ -166,9 +201,9 @@ spec fn History.comes_before(self, one: Step<Doc>, other: Step<Doc>) -> Bool {
     })
 }
 
-spec fn History.is_in_turn(self, steps: [Step<Doc>]) -> Bool {
+spec fn History.is_in_turn(self, direction: Direction, steps: [Step<Doc>]) -> Bool {
   every later in 0..steps.size {
-    every earlier in 0..later { @comes_before(steps[earlier], steps[later]) }
+    every earlier in 0..later { @comes_before(direction, steps[earlier], steps[later]) }
   }
 }
 
@@ -178,32 +213,47 @@ spec fn has_no_repeats<Item: Exact + Equal>(items: [Item]) -> Bool {
   }
 }
 
-// The step is in the history, and there's no legal way to undo the request that keeps it.
-spec fn History.is_forced_step(self, requested: Doc, step: Step<Doc>) -> Bool {
+// The step is in the history, and there's no legal way to carry out the request without it.
+spec fn History.is_forced_step(
+  self,
+  direction: Direction,
+  requested: Doc,
+  step: Step<Doc>,
+) -> Bool {
   any document, stack in @stacks {
     any at, entry in stack {
-      @describes(step, document, entry) and @is_forced_at(requested, document, at)
+      @describes(step, document, entry) and @is_forced_at(direction, requested, document, at)
     }
   }
 }
 
-// The last step is the requested document's latest.
-spec fn History.ends_with_request(self, requested: Doc, steps: [Step<Doc>]) -> Bool {
+// The last step is the one that was asked for.
+spec fn History.ends_with_request(
+  self,
+  direction: Direction,
+  requested: Doc,
+  steps: [Step<Doc>],
+) -> Bool {
   steps.last() is some(step)
-    and @stack(requested).get(@cursor(requested) - 1) is some(entry)
+    and @stack(requested).get(@next(direction, requested)) is some(entry)
     and @describes(step, requested, entry)
 }
 
 // These are the steps that the request forces, all of them and no others, each once.
-spec fn History.is_plan_for(self, requested: Doc, steps: [Step<Doc>]) -> Bool {
-  is_newest_first(steps)
-    and @is_in_turn(steps)
+spec fn History.is_plan_for(
+  self,
+  direction: Direction,
+  requested: Doc,
+  steps: [Step<Doc>],
+) -> Bool {
+  is_by_age(direction, steps)
+    and @is_in_turn(direction, steps)
     and has_no_repeats(steps)
-    and @ends_with_request(requested, steps)
-    and (every step in steps { @is_forced_step(requested, step) })
+    and @ends_with_request(direction, requested, steps)
+    and (every step in steps { @is_forced_step(direction, requested, step) })
     and every document, stack in @stacks {
       every at in 0..stack.size {
-        if @is_forced_at(requested, document, at) { @lists(steps, document, at) }
+        if @is_forced_at(direction, requested, document, at) { @lists(steps, document, at) }
       }
     }
 }

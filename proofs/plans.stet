@@ -2,7 +2,7 @@
 
 part of crossundo
 
-// The search has either cut below this entry, or has it on its list.
+// The search has either moved past this entry, or has it on its list.
 spec fn History.is_covered(
   self,
   cut: Map<Doc, Size>,
@@ -13,19 +13,37 @@ spec fn History.is_covered(
   @moves(cut, document, position) or pending.has((document, position))
 }
 
-// The entry is part of the requested step, or of a newer one. So it's never another piece of it.
-spec fn History.is_no_older(self, requested: Doc, document: Doc, at: Int) -> Bool {
-  latest = @stack(requested).get(@cursor(requested) - 1) else return false
-  entry = @stack(document).get(at) else return false
-  entry.action > latest.action
-    or (entry.action == latest.action and (@links.has(entry.action) or document == requested))
+// How many more of a document's entries the search could reach.
+spec fn History.left_beyond(self, direction: Direction, cut: Map<Doc, Size>, document: Doc) -> Int {
+  kept = cut.get(document) else @cursor(document)
+  if direction is :undo { kept } else { @stack(document).size - kept }
 }
+
+// The entry is part of the requested step, or of an action that's taken sooner. So it's never
+// another piece of it.
+spec fn History.is_no_later(
+  self,
+  direction: Direction,
+  requested: Doc,
+  document: Doc,
+  at: Int,
+) -> Bool {
+  next = @stack(requested).get(@next(direction, requested)) else return false
+  entry = @stack(document).get(at) else return false
+  is_sooner(direction, entry.action, next.action)
+    or (entry.action == next.action and (@links.has(entry.action) or document == requested))
+}
+
+// A cursor that goes to `kept` passes the entries in low..high.
+spec fn History.low(self, document: Doc, kept: Int) -> Int { min(kept, @cursor(document)) }
+
+spec fn History.high(self, document: Doc, kept: Int) -> Int { max(kept, @cursor(document)) }
 
 spec fn History.lists_range(self, steps: [Step<Doc>], document: Doc, start: Int, end: Int) -> Bool {
   every at in start..end { @lists(steps, document, at) }
 }
 
-spec fn History.is_place_above(self, cut: Map<Doc, Size>, place: Place<Doc>) -> Bool {
+spec fn History.is_place_in(self, cut: Map<Doc, Size>, place: Place<Doc>) -> Bool {
   @moves(cut, place.document, place.at)
     and place.at < @stack(place.document).size
     and @stack(place.document)[place.at].action == place.action
@@ -59,39 +77,50 @@ spec fn History.has_places(
   }
 }
 
-spec fn History.is_above(self, cut: Map<Doc, Size>, step: Step<Doc>) -> Bool {
+spec fn History.is_step_in(self, cut: Map<Doc, Size>, step: Step<Doc>) -> Bool {
   any document, kept in cut {
-    any at in kept..@cursor(document) { @describes(step, document, @stack(document)[at]) }
+    any at in @low(document, kept)..@high(document, kept) {
+      @stack(document).get(at) is some(entry) and @describes(step, document, entry)
+    }
   }
 }
 
-// A cut that has to reach an entry has to take those above it too.
+// A cut that has to reach an entry has to take those on the way too.
 proof fn steps_are_forced<Doc: Key + Copy + Owned, Change: Owned>(
   history: History<Doc, Change>,
+  direction: Direction,
   requested: Doc,
   steps: [Step<Doc>],
   cut: Map<Doc, Size>,
 ) {
-  require history.is_forced(requested, cut), every step in steps { history.is_above(cut, step) }
-  claim every step in steps { history.is_forced_step(requested, step) }
+  require history.is_inside(direction, cut)
+  require history.is_forced(direction, requested, cut),
+    every step in steps { history.is_step_in(cut, step) }
+  claim every step in steps { history.is_forced_step(direction, requested, step) }
 
   prove every document, kept in cut {
-    every at in kept..history.cursor(document) { history.is_forced_at(requested, document, at) }
+    every at in history.low(document, kept)..history.high(document, kept) {
+      history.is_forced_at(direction, requested, document, at)
+    }
   }
 }
 
-// The requested step is older than all the others, so sorting puts it last.
+// The requested step is taken after all the others, so sorting puts it last.
 proof fn requested_is_last<Doc: Key + Copy + Owned, Change: Owned>(
   history: History<Doc, Change>,
+  direction: Direction,
   requested: Doc,
   steps: [Step<Doc>],
   cut: Map<Doc, Size>,
 ) {
-  require history.lists(steps, requested, history.cursor(requested) - 1)
-  require every document, kept in cut { history.is_no_older(requested, document, kept) }
-  require every step in steps { history.is_above(cut, step) }
-  require history.is_in_turn(steps)
-  claim history.ends_with_request(requested, steps)
+  require history.lists(steps, requested, history.next(direction, requested))
+  require every document, kept in cut {
+    history.is_no_later(direction, requested, document, furthest(direction, kept))
+  }
+
+  require every step in steps { history.is_step_in(cut, step) }
+  require history.is_inside(direction, cut), history.is_in_turn(direction, steps)
+  claim history.ends_with_request(direction, requested, steps)
 }
 
 // A step names the document of each of its entries.
@@ -110,10 +139,11 @@ proof fn steps_name_documents<Doc: Key + Copy + Owned, Change: Owned>(
 
 proof fn cut_is_touched<Doc: Key + Copy + Owned, Change: Owned>(
   history: History<Doc, Change>,
+  direction: Direction,
   steps: [Step<Doc>],
   cut: Map<Doc, Size>,
 ) {
-  require every document, kept in cut { history.lists(steps, document, kept) }
+  require every document, kept in cut { history.lists(steps, document, furthest(direction, kept)) }
   claim every document, _ in cut { touches(steps, document) }
 }
 
@@ -134,15 +164,16 @@ proof fn step_is_cut<Doc: Key + Copy + Owned, Change: Owned>(
   claim history.moves(cut, one, one_at) == history.moves(cut, other, other_at)
 }
 
-// The steps that were approved are the ones that the cut removes.
+// The steps that were approved are the ones that the cut moves.
 proof fn plan_matches_cut<Doc: Key + Copy + Owned, Change: Owned>(
   history: History<Doc, Change>,
+  direction: Direction,
   requested: Doc,
   steps: [Step<Doc>],
   cut: Map<Doc, Size>,
 ) {
-  require history.is_plan_for(requested, steps)
-  require history.can_undo(requested, cut), history.is_forced(requested, cut)
+  require history.is_plan_for(direction, requested, steps)
+  require history.fulfills(direction, requested, cut), history.is_forced(direction, requested, cut)
   claim every document, stack in history.stacks {
     every at in 0..stack.size {
       history.moves(cut, document, at) == history.lists(steps, document, at)
@@ -170,10 +201,11 @@ proof fn plan_matches_cut<Doc: Key + Copy + Owned, Change: Owned>(
 // What `refusal` found out about the steps holds for the cut too.
 proof fn cut_is_unblocked<Doc: Key + Copy + Owned, Change: Owned>(
   history: History<Doc, Change>,
+  direction: Direction,
   steps: [Step<Doc>],
   cut: Map<Doc, Size>,
 ) {
-  require history.is_inside(cut)
+  require history.is_inside(direction, cut)
   require every document, stack in history.stacks {
     every at in 0..stack.size {
       history.moves(cut, document, at) == history.lists(steps, document, at)
@@ -187,7 +219,7 @@ proof fn cut_is_unblocked<Doc: Key + Copy + Owned, Change: Owned>(
       or every document, at in link.positions { not history.moves(cut, document, at) }
   }
 
-  prove every document, kept in cut { history.lists(steps, document, kept) }
+  prove every document, kept in cut { history.lists(steps, document, furthest(direction, kept)) }
   prove every _, link in history.links {
     every document, at in link.positions {
       if history.moves(cut, document, at) { history.lists(steps, document, at) }

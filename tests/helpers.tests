@@ -1,4 +1,4 @@
-import crossundo { ActionId, Changes, History, Plan, Step }
+import crossundo { ActionId, Changes, History, Plan, RedoPlan, Step }
 
 // In these tests, a change is its step's label, and a document is one letter.
 pub type Edits = History<Text, Text>
@@ -29,6 +29,14 @@ pub fn plan(history: Edits, document: Str) -> Plan<Text> {
 }
 
 pub fn planned(history: Edits, document: Str) -> Text { outline(plan(history, document).steps) }
+
+pub fn redo_plan(history: Edits, document: Str) -> RedoPlan<Text> {
+  history.plan_redo(document) else panic("{document} has nothing to redo")
+}
+
+pub fn redo_planned(history: Edits, document: Str) -> Text {
+  outline(redo_plan(history, document).steps)
+}
 
 // Writes what an undo handed back as "a=rename b=type,rename".
 pub fn reverted(undone: Changes<Text, Text>) -> Text {

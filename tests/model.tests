@@ -64,6 +64,30 @@ fn Model.find_obstacle(self, chosen: [Int]) -> Int? {
   none
 }
 
+// Returns the steps to redo, oldest first.
+fn Model.plan_redo(self, document: Int) -> List<ModelStep> {
+  requested = @undone(document).first() else return []
+  var chosen: List<ModelStep> = [requested]
+  while @find_needed(chosen) is some(needed) { chosen.push(needed) }
+
+  // `split` leaves pieces in reverse, which is undo's order once the whole list is read backwards.
+  @steps.filter(step => chosen.has(step)).reversed().sorted_by(step => Int(step.action))
+}
+
+// Finds a step that isn't chosen, and that's to be redone before a chosen one in some document.
+fn Model.find_needed(self, chosen: [ModelStep]) -> ModelStep? {
+  for step in chosen {
+    for document in step.documents() {
+      for earlier in @undone(document) {
+        if earlier == step { break }
+        if not chosen.has(earlier) { return earlier }
+      }
+    }
+  }
+
+  none
+}
+
 // Returns whether the action had a shared step.
 fn Model.split(edit self, action: ActionId) -> Bool {
   at = @steps.find_where(step => step.action == action) else return false
@@ -164,6 +188,8 @@ fn Session.run(edit self, call: Call) {
     undone = @history.redo_steps(document)
     expect summaries(undone) == @model.undone(document).map(step => step.summary())
     expect @history.next_redo(document) == undone.first()
+    to_redo = @history.plan_redo(document)?.steps else []
+    expect summaries(to_redo) == @model.plan_redo(document).map(step => step.summary())
     expect @history.is_closed(document) == @model.closed.has(document)
   }
 

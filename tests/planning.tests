@@ -1,4 +1,4 @@
-import ./helpers { history_of, planned }
+import ./helpers { act, history_of, planned, redo_planned, undo_in }
 
 test "a document with no steps has no plan" { expect history_of("type:a").plan_undo("b") is none }
 
@@ -32,4 +32,26 @@ test "a document that's reached twice goes back to the earlier of the two steps"
 
 test "a step that's in the way in several documents is listed once" {
   expect planned(history_of("rename:abc move:bc"), "a") == "move:bc rename:abc"
+}
+
+test "a document with nothing undone has no plan to redo" {
+  var history = history_of("type:a type:b")
+  _ = undo_in(edit history, "a")
+  expect history.plan_redo(each("b", "c")) is none
+}
+
+test "a redo needs the earlier undone steps of each document, and no later ones" {
+  var history = history_of("first:c move:bc paste:c type:b rename:ab last:b")
+  while history.latest("c") is not none { _ = undo_in(edit history, "c") }
+  expect redo_planned(history, "a") == "first:c move:bc type:b rename:ab"
+  expect redo_planned(history, "b") == "first:c move:bc"
+  expect redo_planned(history, "c") == "first:c"
+}
+
+test "a split step's pieces are in the same order for a redo as for an undo" {
+  var history = history_of("")
+  history.split(act(edit history, "move", "cxdcb"))
+  act(edit history, "rename", each("abcd", "adcb", "cabd"))
+  for document in ["a", "b", "c", "d"] { _ = undo_in(edit history, document) }
+  expect redo_planned(history, "a").starts_with("move:c move:d move:b rename:")
 }
