@@ -1,13 +1,13 @@
 // Separate undo histories for many documents, joined by the steps that they share.
 //
 // A Doc is whatever names a document in your program, and a Change is whatever you need to revert
-// one edit. The package only stores changes and hands them back.
+// one edit and to apply it again. The package only stores changes and hands them back.
 
 pub module
 
 part planning, moving, removing, rules, laws, proofs/plans, proofs/unrelated
 
-// A panic partway through an undo would leave a shared step half undone.
+// A panic partway through an undo or a redo would leave a shared step half done.
 must only panic explicitly
 
 // Identifies one thing that the user did. Later actions have greater ids, and none is reused.
@@ -39,15 +39,15 @@ pub type Changes<Doc: Key + Copy + Owned, Change: Owned> = Map<Doc, List<Frozen<
 // Why a plan can't be carried out.
 pub type Refusal<Doc: Key + Copy + Owned> =
   | stale  // The same request would now give another plan, so ask for that one to be approved.
-  | must_split(List<ActionId>)  // These steps are shared with a document that was forgotten.
+  | must_split(List<ActionId>)  // These steps have lost a document.
   | closed(List<Doc>)  // Reopen these documents, or split the steps that lead to them.
 
 Refusal<Doc: Key + Copy + Owned> is Shown {
   fn text(self) -> Text {
     match self {
-      :stale => "the history has changed since this undo was planned"
-      :must_split(_) => "this undo has a step that's shared with a forgotten document"
-      :closed(_) => "this undo would change a document that's closed"
+      :stale => "the history has changed since this plan was made"
+      :must_split(_) => "this plan has a shared step that has lost a document"
+      :closed(_) => "this plan would change a document that's closed"
     }
   }
 }
@@ -302,23 +302,43 @@ pub fn History.refusal(self, plan: Plan<Doc>) -> Refusal<Doc>? {
 
   // The reason is the first that applies, and it lists just what's in the way.
   claim (result is some(:stale)) == (@plan_undo(plan.document) != plan)
-  claim if result is some(:must_split(actions)) { lists_incomplete(actions, plan.steps) }
-  claim if result is some(:must_split(actions)) { is_descending(actions) }
-  claim if result is some(:closed(documents)) {
-    documents.size > 0
-      and @lists_closed(documents, plan.steps)
-      and every step in plan.steps { step.forgotten.is_empty() }
-  }
+  claim result is some(:stale) or @is_obstacle(:undo, result, plan.steps)
 
   // Planning again costs no more than the undo, and lets a plan outlive edits that don't affect it.
   if @plan_undo(plan.document) != plan { return :stale }
+  @obstacle(:undo, plan.steps)
+}
+
+// Says why `redo` would refuse this plan now, or returns none if it wouldn't.
+pub fn History.redo_refusal(self, plan: RedoPlan<Doc>) -> Refusal<Doc>? {
+  claim (result is none) == (@plan_redo(plan.document) == plan and @is_unblocked(plan.steps))
+  claim if result is none {
+    @has_next(:redo, plan.document) and @is_plan_for(:redo, plan.document, plan.steps)
+  }
+
+  claim (result is some(:stale)) == (@plan_redo(plan.document) != plan)
+  claim result is some(:stale) or @is_obstacle(:redo, result, plan.steps)
+
+  if @plan_redo(plan.document) != plan { return :stale }
+  @obstacle(:redo, plan.steps)
+}
+
+// Says what holds back a plan that isn't stale. Only the claims need to know its direction.
+fn History.obstacle(self, direction: Direction, steps: [Step<Doc>]) -> Refusal<Doc>? {
+  proved require every later, one in steps {
+    every earlier in 0..later {
+      one.forgotten.is_empty() or is_sooner(direction, steps[earlier].action, one.action)
+    }
+  }
+
+  claim @is_obstacle(direction, result, steps)
 
   // This comes first, since the splits may leave fewer documents to reopen.
-  incomplete = plan.steps.filter(step => not step.forgotten.is_empty())
-  proof incomplete_are_descending(plan.steps)
+  incomplete = steps.filter(step => not step.forgotten.is_empty())
+  proof incomplete_are_in_turn(direction, steps)
   if not incomplete.is_empty() { return :must_split(incomplete.map(step => step.action)) }
 
-  closed = @closed_in(plan.steps)
+  closed = @closed_in(steps)
   prove if closed.size > 0 { closed.has(closed[0]) }
   if closed.is_empty() { none } else { :closed(closed) }
 }
@@ -355,29 +375,25 @@ pub fn History.undo(edit self, plan: Plan<Doc>) -> Changes<Doc, Change> fails Re
   claim if fails reason { before.refusal(plan) == reason }
   claim if fails { identical(self, before) }
   claim identical(self, History { ..before, cursors: @cursors })
-  claim if succeeds { before.carries_out(self, plan.steps, result) }
-
-  // Each document goes back, and gets the changes that it went back over, in reverse order.
-  claim if succeeds {
-    every document, changes in result {
-      @cursor(document) < before.cursor(document)
-        and identical(
-          changes[..],
-          changes_in(@stack(document)[@cursor(document)..before.cursor(document)]).reversed(),
-        )
-    }
-  }
+  claim if succeeds { before.carries_out(self, :undo, plan.steps, result) }
 
   if @refusal(plan) is some(refusal) { fail refusal }
+  @carry_out(:undo, plan.document, plan.steps)
+}
 
-  cut = @cut_for(:undo, plan.document)
-  proof plan_matches_cut(self, :undo, plan.document, plan.steps, cut)
-  proof cut_is_unblocked(self, :undo, plan.steps, cut)
-  prove every document, kept in cut { @lists(plan.steps, document, kept) }
-  proof cut_is_touched(self, :undo, plan.steps, cut)
-  changes = @changes_for(cut)
-  @move_to(cut)
-  changes
+// Marks an approved plan's steps as done again, and returns their changes for you to apply. Each
+// document's changes are oldest first. If the plan is refused, nothing changes.
+pub fn History.redo(edit self, plan: RedoPlan<Doc>) -> Changes<Doc, Change> fails Refusal<Doc> {
+  spec before = old self
+
+  claim fails == (before.redo_refusal(plan) is not none)
+  claim if fails reason { before.redo_refusal(plan) == reason }
+  claim if fails { identical(self, before) }
+  claim identical(self, History { ..before, cursors: @cursors })
+  claim if succeeds { before.carries_out(self, :redo, plan.steps, result) }
+
+  if @redo_refusal(plan) is some(refusal) { fail refusal }
+  @carry_out(:redo, plan.document, plan.steps)
 }
 
 // Turns a shared step into one local step in each of its documents, for good. Each keeps the step's
@@ -392,8 +408,9 @@ pub fn History.split(edit self, action: ActionId) fails NotShared {
   if @links.swap_remove(action) is none { fail NotShared { action } }
 }
 
-// Holds back any undo that would change this document, until it's reopened. It keeps its history,
-// and steps can still be recorded in it, since a rename may well change a file that isn't open.
+// Holds back any undo or redo that would change this document, until it's reopened. It keeps its
+// history, and steps can still be recorded in it, since a rename may well change a file that isn't
+// open.
 pub fn History.close(edit self, document: Doc) {
   claim identical(self, History { ..old self, closed: @closed })
   claim every other: Doc {
@@ -417,7 +434,8 @@ pub fn History.is_closed(self, document: Doc) -> Bool { @closed.has(document) }
 
 // Drops all that's known of a document, done or undone, and that it's closed. Call it when a
 // document is gone for good, or has changed in a way that wasn't recorded. The steps that it shared
-// can no longer be undone everywhere, so the other documents can only get past them by `split`.
+// can no longer be undone or redone everywhere, so the other documents can only get past them by
+// `split`.
 pub fn History.forget(edit self, document: Doc) {
   claim @stack(document).is_empty()
     and not @is_closed(document)

@@ -7,6 +7,7 @@ type Work =
   | record(Text, Int, Int)
   | record_shared(Text, List<(Int, Int)>)
   | undo(Plan<Int>)
+  | redo(RedoPlan<Int>)
   | split(ActionId)
   | close(Int)
   | reopen(Int)
@@ -17,12 +18,15 @@ spec fn is_unrelated(work: Work, steps: [Step<Int>]) -> Bool {
   match work {
     :record(_, document, _) | :forget(document) => not touches(steps, document)
     :record_shared(_, changes) => every made in changes { not touches(steps, made.0) }
-    :undo(other) => every document: Int {
-      not (touches(other.steps, document) and touches(steps, document))
-    }
+    :undo(other) => are_apart(other.steps, steps)
+    :redo(other) => are_apart(other.steps, steps)
     :split(action) => every step in steps { step.action != action }
     :close(_) | :reopen(_) => true
   }
+}
+
+spec fn are_apart(one: [Step<Int>], other: [Step<Int>]) -> Bool {
+  every document: Int { not (touches(one, document) and touches(other, document)) }
 }
 
 // Unrelated work leaves a plan exactly as it was, so no amount of it makes the plan stale.
@@ -52,6 +56,7 @@ fn perform(edit history: History<Int, Int>, work: Work, plan: Plan<Int>) {
     :record(label, document, change) => history.record(label, document, change)
     :record_shared(label, changes) => history.record_shared(label, changes)
     :undo(other) => _ = history.undo(other) catch _ { return }
+    :redo(other) => _ = history.redo(other) catch _ { return }
     :split(action) => history.split(action) catch _ {}
     :close(document) => history.close(document)
     :reopen(document) => history.reopen(document)

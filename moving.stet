@@ -1,10 +1,32 @@
-// Carries out a cut. That only moves cursors, so every entry stays where it is.
+// Carries out a plan. That only moves cursors, so every entry stays where it is.
 
 part of crossundo
 
-// Returns the changes that a cut undoes in each document, newest first.
-fn History.changes_for(self, cut: Map<Doc, Size>) -> Changes<Doc, Change> {
-  proved require @is_inside(:undo, cut)
+// The steps are the ones that were approved, which only the claims need.
+fn History.carry_out(
+  edit self,
+  direction: Direction,
+  document: Doc,
+  steps: [Step<Doc>],
+) -> Changes<Doc, Change> {
+  proved require @has_next(direction, document), @is_plan_for(direction, document, steps)
+  proved require @is_unblocked(steps)
+  claim identical(self, History { ..old self, cursors: @cursors })
+  claim (old self).carries_out(self, direction, steps, result)
+
+  cut = @cut_for(direction, document)
+  proof plan_matches_cut(self, direction, document, steps, cut)
+  proof cut_is_unblocked(self, direction, steps, cut)
+  prove every other, kept in cut { @lists(steps, other, furthest(direction, kept)) }
+  proof cut_is_touched(self, direction, steps, cut)
+  changes = @changes_for(direction, cut)
+  @move_to(direction, cut)
+  changes
+}
+
+// Returns the changes that a cut moves in each document, in the order to revert or apply them.
+fn History.changes_for(self, direction: Direction, cut: Map<Doc, Size>) -> Changes<Doc, Change> {
+  proved require @is_inside(direction, cut)
   claim every document: Doc { result.has(document) == cut.has(document) }
   claim every document, kept in cut {
     identical(list_at(result, document), @changes_to(document, kept))
@@ -21,23 +43,25 @@ fn History.changes_for(self, cut: Map<Doc, Size>) -> Changes<Doc, Change> {
       _rest.has(other) or identical(list_at(changes, other), @changes_to(other, other_kept))
     }
 
-    changes[document] = newest_first(@entries(document)[kept..@done_count(document)])
+    cursor = @done_count(document)
+    var passed = oldest_first(@entries(document)[min(kept, cursor)..max(kept, cursor)])
+    if direction is :undo { passed.reverse() }
+    changes[document] = passed
   }
 
   changes
 }
 
-fn newest_first<Change: Owned>(entries: [Entry<Change>]) -> List<Frozen<Change>> {
-  claim identical(result, changes_in(entries).reversed())
+fn oldest_first<Change: Owned>(entries: [Entry<Change>]) -> List<Frozen<Change>> {
+  claim identical(result, changes_in(entries))
 
   var changes = List<Frozen<Change>>()
   for entry in entries { changes.extend(entry.changes) }
-  changes.reverse()
   changes
 }
 
-fn History.move_to(edit self, cut: Map<Doc, Size>) {
-  proved require @is_inside(:undo, cut), @is_whole(cut)
+fn History.move_to(edit self, direction: Direction, cut: Map<Doc, Size>) {
+  proved require @is_inside(direction, cut), @is_whole(cut)
   claim identical(self, History { ..old self, cursors: @cursors })
   claim every document: Doc {
     @cursor(document) == (cut.get(document) else (old self).cursor(document))

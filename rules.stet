@@ -258,7 +258,7 @@ spec fn History.is_plan_for(
     }
 }
 
-// None of the steps touched a document that's closed or forgotten.
+// None of the steps touched a document that's closed, or has lost one.
 spec fn History.is_unblocked(self, steps: [Step<Doc>]) -> Bool {
   every step in steps {
     step.forgotten.is_empty() and every document in step.documents { not @closed.has(document) }
@@ -272,10 +272,29 @@ spec fn lists_incomplete<Doc: Key + Copy + Owned>(actions: [ActionId], steps: [S
   }
 }
 
-// The actions are newest first, and none is repeated, since splitting one twice would fail.
-spec fn is_descending(actions: [ActionId]) -> Bool {
+// The actions are in the plan's order, and none is repeated, since splitting one twice would fail.
+spec fn are_in_turn(direction: Direction, actions: [ActionId]) -> Bool {
   every later in 0..actions.size {
-    every earlier in 0..later { actions[earlier] > actions[later] }
+    every earlier in 0..later { is_sooner(direction, actions[earlier], actions[later]) }
+  }
+}
+
+// This is the first reason that applies to steps that aren't stale, and it lists just what's in the
+// way.
+spec fn History.is_obstacle(
+  self,
+  direction: Direction,
+  refusal: Refusal<Doc>?,
+  steps: [Step<Doc>],
+) -> Bool {
+  match refusal {
+    none => @is_unblocked(steps)
+    some(:stale) => false
+    some(:must_split(actions)) =>
+      lists_incomplete(actions, steps) and are_in_turn(direction, actions)
+    some(:closed(documents)) => documents.size > 0
+      and @lists_closed(documents, steps)
+      and every step in steps { step.forgotten.is_empty() }
   }
 }
 
@@ -294,6 +313,7 @@ spec fn touches<Doc: Key + Copy + Owned>(steps: [Step<Doc>], document: Doc) -> B
 spec fn History.carries_out(
   self,
   after: History<Doc, Change>,
+  direction: Direction,
   steps: [Step<Doc>],
   changes: Changes<Doc, Change>,
 ) -> Bool {
@@ -308,6 +328,11 @@ spec fn History.carries_out(
       changes.has(document) == (after.cursor(document) != @cursor(document))
     })
     and (every document, _ in changes { touches(steps, document) and not @closed.has(document) })
+    // Each cursor goes the way that was asked for, and the changes are just those that it passed.
+    and (every document, passed in changes {
+      (after.cursor(document) < @cursor(document)) == (direction is :undo)
+        and identical(passed[..], @changes_to(document, after.cursor(document)))
+    })
     // A step that has lost a document stays as it is.
     and every _, link in @links {
       link.forgotten.is_empty() or every document, at in link.positions {
@@ -318,7 +343,8 @@ spec fn History.carries_out(
 
 // The changes that a document's cursor passes on its way to this position, in that order.
 spec fn History.changes_to(self, document: Doc, kept: Int) -> [Frozen<Change>] {
-  if not 0 <= kept <= @cursor(document) { return [] }
+  if not 0 <= kept <= @stack(document).size { return [] }
+  if kept >= @cursor(document) { return changes_in(@stack(document)[@cursor(document)..kept]) }
   changes_in(@stack(document)[kept..@cursor(document)]).reversed()
 }
 

@@ -28,7 +28,7 @@ stet add "$package" me/crossundo
 sed 's|^import crossundo|import me/crossundo|' "$package/slow/every_call.stet" > src/main.stet
 release_and_expect <<END
 Fade again: 1 undone, 1 left
-Fade both: this undo has a step that's shared with a forgotten document
+Fade both: this plan has a shared step that has lost a document
 Fade both: 1 undone, 0 left
 END
 

@@ -38,7 +38,7 @@ pub fn redo_planned(history: Edits, document: Str) -> Text {
   outline(redo_plan(history, document).steps)
 }
 
-// Writes what an undo handed back as "a=rename b=type,rename".
+// Writes what an undo or a redo handed back as "a=rename b=type,rename".
 pub fn reverted(undone: Changes<Text, Text>) -> Text {
   undone
     .map((document, changes) => "{document}={changes.map(change => change.value).join(",")}")
@@ -49,4 +49,8 @@ pub fn reverted(undone: Changes<Text, Text>) -> Text {
 // Approves whatever is planned.
 pub fn undo_in(edit history: Edits, document: Str) -> Text {
   reverted(history.undo(plan(history, document)))
+}
+
+pub fn redo_in(edit history: Edits, document: Str) -> Text {
+  reverted(history.redo(redo_plan(history, document)))
 }

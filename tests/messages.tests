@@ -1,13 +1,14 @@
-// A program may show these to its user as they are, as README.md's example does.
+// A program may show these to its user as they are, as README.md's example does. They have to be
+// true of an undo and of a redo.
 import crossundo { NotShared, Refusal }
 import ./helpers { Edits, act }
 
 fn message(refusal: Refusal<Text>) -> Text { "{refusal}" }
 
 test message {
-  :stale          => "the history has changed since this undo was planned"
-  :must_split([]) => "this undo has a step that's shared with a forgotten document"
-  :closed(["a"])  => "this undo would change a document that's closed"
+  :stale          => "the history has changed since this plan was made"
+  :must_split([]) => "this plan has a shared step that has lost a document"
+  :closed(["a"])  => "this plan would change a document that's closed"
 }
 
 test "a split that fails names its action" {

@@ -1,0 +1,156 @@
+import crossundo { ActionId, History, RedoPlan }
+import ./helpers {
+  Edits, act, history_of, outline, plan, planned, redo_in, redo_plan, redo_planned, reverted,
+  undo_in,
+}
+
+// Records a step from its changes, each of which starts with its document's letter.
+fn make(edit history: Edits, label: Str, changes: Str) -> ignorable ActionId {
+  history.record_shared(label, changes.words().map(change => ("{change[..1]}", "{change}")))
+}
+
+test "a redone step is as it was, and can be undone again" {
+  var history = Edits.new()
+  make(edit history, "Rename", "a1 b1 a2")
+  make(edit history, "Type", "b2")
+  expect history.plan_redo("a") is none and history.plan_redo("b") is none
+  first = plan(history, "a")
+  _ = history.undo(first)
+  expect outline(history.redo_steps("a")) == "Rename:ab"
+  expect outline(history.redo_steps("b")) == "Rename:ab Type:b"
+  expect redo_planned(history, "a") == "Rename:ab"
+  expect redo_in(edit history, "a") == "a=a1,a2 b=b1"
+  expect history.next_redo("a") is none
+  expect redo_in(edit history, "b") == "b=b2"
+  expect plan(history, "a") == first and first.steps.map(step => Int(step.action)) == [2, 1]
+  expect undo_in(edit history, "a") == "a=a2,a1 b=b2,b1"
+}
+
+test "a redo brings back the steps that it forces, and leaves the rest" {
+  var history = Edits.new()
+  make(edit history, "Type", "c1")
+  make(edit history, "Move", "b1 c2")
+  make(edit history, "Paste", "d1")
+  make(edit history, "Rename", "a1 b2")
+  make(edit history, "Fix", "c3")
+  for document in ["d", "c", "c", "c"] { _ = undo_in(edit history, document) }
+  expect ["a", "b", "c", "d"].all(document => history.latest(document) is none)
+  expect redo_planned(history, "a") == "Type:c Move:bc Rename:ab"
+  expect redo_in(edit history, "a") == "a=a1 b=b1,b2 c=c1,c2"
+  expect redo_planned(history, "c") == "Fix:c" and redo_planned(history, "d") == "Paste:d"
+}
+
+test "a step that lost a document to new work is redone only once it's split" {
+  var history = Edits.new()
+  rename = make(edit history, "Rename", "a1 b1 c1")
+  make(edit history, "Type", "b2")
+  _ = undo_in(edit history, "a")
+  make(edit history, "Nothing", "")
+  expect outline(history.redo_steps("a")) == "Rename:abc"
+  make(edit history, "Edit", "a2")
+  expect history.plan_redo("a") is none
+  expect history.redo_steps("b").map(step => step.label.value) == ["Rename", "Type"]
+  blocked = redo_plan(history, "b")
+  expect blocked.steps.map(step => step.action) == [rename]
+  expect blocked.steps[0].documents.sorted() == ["b", "c"] and blocked.steps[0].forgotten == ["a"]
+  expect history.redo(blocked) fails :must_split([rename])
+  expect undo_in(edit history, "a") == "a=a2"
+  expect history.redo(blocked) fails :must_split([rename])
+
+  history.split(rename)
+  expect redo_in(edit history, "b") == "b=b1"
+  expect redo_in(edit history, "b") == "b=b2"
+  expect redo_in(edit history, "c") == "c=c1"
+  expect redo_in(edit history, "a") == "a=a2"
+}
+
+test "a redo is refused if it's stale, then if a step must be split, then if a document is closed" {
+  var history = Edits.new()
+  rename = make(edit history, "Rename", "a1 b1 c1")
+  _ = undo_in(edit history, "a")
+  history.close("b")
+  first = redo_plan(history, "a")
+  before = history
+  expect history.redo(first) fails :closed(["b"])
+  expect history == before
+
+  history.forget("c")
+  expect history.redo(first) fails :stale
+  expect history.redo(redo_plan(history, "a")) fails :must_split([rename])
+  history.split(rename)
+  expect redo_in(edit history, "a") == "a=a1"
+  waiting = redo_plan(history, "b")
+  expect history.redo(waiting) fails :closed(["b"])
+  history.reopen("b")
+  expect reverted(history.redo(waiting)) == "b=b1"
+}
+
+test "a plan to redo outlives work elsewhere, and runs once it's the right one again" {
+  var history = Edits.new()
+  make(edit history, "Type", "b1")
+  make(edit history, "Rename", "a1 b2")
+  make(edit history, "Paste", "c1")
+  _ = undo_in(edit history, "a")
+  first = redo_plan(history, "a")
+  expect outline(first.steps) == "Rename:ab"
+  _ = undo_in(edit history, "c")
+  _ = redo_in(edit history, "c")
+  make(edit history, "Cut", "d1")
+  expect history.redo_refusal(first) is none
+
+  _ = undo_in(edit history, "b")
+  expect history.redo_refusal(first) == :stale and redo_planned(history, "a") == "Type:b Rename:ab"
+  _ = redo_in(edit history, "b")
+  expect reverted(history.redo(first)) == "a=a1 b=b2"
+}
+
+// test/wrong_plan.sh shows that neither plan can be given to the other's call.
+test "a plan to undo runs again after a redo, whose own plan is then stale" {
+  var history = Edits.new()
+  make(edit history, "Type", "a1")
+  first = plan(history, "a")
+  _ = history.undo(first)
+  second = redo_plan(history, "a")
+  expect reverted(history.redo(second)) == "a=a1"
+  expect history.redo(second) fails :stale
+  expect reverted(history.undo(first)) == "a=a1"
+}
+
+test "a split step's pieces are redone separately" {
+  var history = Edits.new()
+  history.split(make(edit history, "Format", "b1 a1"))
+  make(edit history, "Rename", "a2 b2")
+  for document in ["a", "a", "b"] { _ = undo_in(edit history, document) }
+  expect redo_planned(history, "a") == "Format:a"
+  expect redo_in(edit history, "a") == "a=a1"
+  expect redo_planned(history, "a") == "Format:b Rename:ab"
+  expect redo_in(edit history, "a") == "a=a2 b=b1,b2"
+}
+
+test "the steps that must be split are listed oldest first" {
+  var history = Edits.new()
+  actions = [act(edit history, "rename", "bx"), act(edit history, "move", "abx")]
+  _ = undo_in(edit history, "x")
+  _ = undo_in(edit history, "x")
+  act(edit history, "type", "x")
+  expect history.redo_refusal(redo_plan(history, "a")) == :must_split(copy actions[..])
+}
+
+test "a plan to redo can't be edited to leave a step out, or to add one" {
+  var history = history_of("type:b rename:ab paste:b")
+  for _ in 0..3 { _ = undo_in(edit history, "b") }
+  steps = history.redo_steps("b")
+  edited = RedoPlan<Text> { document: "a", steps: steps[each(0, 1)..each(1, 3)] }
+  expect history.redo(edited) fails :stale
+}
+
+unique type Snapshot { opacity: F64 }
+
+test "a change needn't be something that can be copied or compared" {
+  var history = History<Int, Snapshot>.new()
+  history.record("fade", 7, Snapshot { opacity: 0.5 })
+  undone = history.undo(try history.plan_undo(7))
+  redone = history.redo(try history.plan_redo(7))
+  history.forget(7)
+  expect undone[7][0].opacity == 0.5 and redone[7][0].opacity == 0.5
+}
