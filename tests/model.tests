@@ -1,7 +1,7 @@
 // Compares the package with a slow model that's written from SPEC.md, NOTES.md and README.md. The
 // model keeps one list of all the steps, and finds a plan by applying the rule until it adds
 // nothing.
-import crossundo { ActionId, Changes, History, Plan, Refusal, Step }
+import crossundo { ActionId, Changes, History, Plan, RedoPlan, Refusal, Step }
 import random
 
 // There are few documents, so that steps often overlap.
@@ -117,8 +117,34 @@ fn Model.drop(edit self, document: Int, is_dropped: fn(ModelStep) -> Bool) {
   @steps.retain(step => not step.changes.is_empty())
 }
 
+// The documents themselves, as the lists of changes that are applied to them. They know nothing of
+// steps or plans, and only notice if a change is handed back at a time when it would do damage.
+data Files { applied: Map<Int, List<Int>> = Map(), made_on: Map<Int, List<Int>> = Map() }
+
+fn Files.make(edit self, document: Int, change: Int) {
+  edit applied = @applied.get_or_insert(document, [])
+  @made_on[change] = applied
+  applied.push(change)
+}
+
+fn Files.revert(edit self, undone: Changes<Int, Int>) {
+  for document, changes in undone {
+    for change in changes { expect @applied[document].pop() == change.value }
+  }
+}
+
+fn Files.apply(edit self, redone: Changes<Int, Int>) {
+  for document, changes in redone {
+    for change in changes {
+      expect @applied[document] == @made_on[change.value]
+      @applied[document].push(change.value)
+    }
+  }
+}
+
 // A plan that's waiting for approval, and what the model planned at the time.
 data Proposal { plan: Plan<Int>, steps: List<ModelStep> }
+data RedoProposal { plan: RedoPlan<Int>, steps: List<ModelStep> }
 
 // A u8 picks one of the actions or proposals so far.
 type Call =
@@ -127,6 +153,9 @@ type Call =
   | propose(Doc)
   | approve(u8)
   | undo(Doc)
+  | propose_redo(Doc)
+  | approve_redo(u8)
+  | redo(Doc)
   | split(u8)
   | close(Doc)
   | reopen(Doc)
@@ -137,7 +166,9 @@ type Session {
   model: Model = Model {},
   actions: List<ActionId> = [],
   proposals: List<Proposal> = [],
+  redo_proposals: List<RedoProposal> = [],
   change_count: Int = 0,
+  files: Files = Files {},
 }
 
 fn Session.run(edit self, call: Call) {
@@ -154,6 +185,13 @@ fn Session.run(edit self, call: Call) {
     :propose(document) => if @propose(document) is some(proposal) { @proposals.push(proposal) }
     :approve(pick) => if recent(@proposals, pick) is some(proposal) { @approve(proposal) }
     :undo(document) => if @propose(document) is some(proposal) { @approve(proposal) }
+    :propose_redo(document) => if @propose_redo(document) is some(proposal) {
+      @redo_proposals.push(proposal)
+    }
+    :approve_redo(pick) => if recent(@redo_proposals, pick) is some(proposal) {
+      @approve_redo(proposal)
+    }
+    :redo(document) => if @propose_redo(document) is some(proposal) { @approve_redo(proposal) }
     :split(pick) => if recent(@actions, pick) is some(action) {
       looks_shared = List
         .filled_by(document_count, document => document)
@@ -177,6 +215,7 @@ fn Session.run(edit self, call: Call) {
     :forget(document) => {
       @history.forget(document)
       @model.forget(document)
+      @files.applied.swap_remove(document)
     }
   }
 
@@ -188,13 +227,13 @@ fn Session.run(edit self, call: Call) {
     undone = @history.redo_steps(document)
     expect summaries(undone) == @model.undone(document).map(step => step.summary())
     expect @history.next_redo(document) == undone.first()
-    to_redo = @history.plan_redo(document)?.steps else []
-    expect summaries(to_redo) == @model.plan_redo(document).map(step => step.summary())
+    _ = @propose_redo(document)
     expect @history.is_closed(document) == @model.closed.has(document)
   }
 
   // Few plans are ever approved, so this is what finds one that went stale for no reason.
   for proposal in @proposals.last_items(6) { @check_refusal(proposal) }
+  for proposal in @redo_proposals.last_items(6) { @check_redo_refusal(proposal) }
 }
 
 fn recent<T: Copy>(items: [T], pick: u8) -> T? {
@@ -209,7 +248,11 @@ fn Session.new_change(edit self) -> Int {
 fn Session.note_action(edit self, action: ActionId, label: Str, take changes: List<(Int, Int)>) {
   expect not @actions.has(action)
   @actions.push(action)
-  for (document, _) in changes { @model.drop(document, step => not step.is_done()) }
+  for (document, change) in changes {
+    @model.drop(document, step => not step.is_done())
+    @files.make(document, change)
+  }
+
   if not changes.is_empty() { @model.steps.push(ModelStep { action, label, changes }) }
 }
 
@@ -222,24 +265,39 @@ fn Session.propose(self, document: Int) -> Proposal? {
   Proposal { plan, steps }
 }
 
-fn Model.refusal(self, proposal: Proposal) -> Refusal<Int>? {
-  steps = proposal.steps
-  if Set.of(@plan(proposal.plan.document)) != Set.of(steps) { return :stale }
+fn Session.propose_redo(self, document: Int) -> RedoProposal? {
+  steps = @model.plan_redo(document)
+  found = @history.plan_redo(document)
+  expect (found is none) == steps.is_empty()
+  plan = try found
+  expect summaries(plan.steps) == steps.map(step => step.summary())
+  RedoProposal { plan, steps }
+}
+
+// Takes the steps that were approved, in their plan's order, and those of the same request now.
+fn Model.refusal(self, steps: [ModelStep], now: [ModelStep]) -> Refusal<Int>? {
+  if now.size != steps.size or now.any(step => not has_step(steps, step)) { return :stale }
   incomplete = steps.filter(step => step.forgotten.size > 0).map(step => step.action)
-  if incomplete.size > 0 { return :must_split(incomplete.reversed()) }
+  if incomplete.size > 0 { return :must_split(incomplete) }
   closed = @closed.keys().filter(document => steps.any(step => step.touches(document)))
   if closed.size > 0 { :closed(closed.sorted()) } else { none }
 }
 
+fn with_documents_sorted(refusal: Refusal<Int>?) -> Refusal<Int>? {
+  if refusal is some(:closed(documents)) { :closed(documents.sorted()) } else { refusal }
+}
+
 fn Session.check_refusal(self, proposal: Proposal) -> ignorable Refusal<Int>? {
   refusal = @history.refusal(proposal.plan)
-  sorted: Refusal<Int>? = if refusal is some(:closed(documents)) {
-    :closed(documents.sorted())
-  } else {
-    refusal
-  }
+  now = @model.plan(proposal.plan.document)
+  expect with_documents_sorted(refusal) == @model.refusal(proposal.steps.reversed(), now)
+  refusal
+}
 
-  expect sorted == @model.refusal(proposal)
+fn Session.check_redo_refusal(self, proposal: RedoProposal) -> ignorable Refusal<Int>? {
+  refusal = @history.redo_refusal(proposal.plan)
+  now = @model.plan_redo(proposal.plan.document)
+  expect with_documents_sorted(refusal) == @model.refusal(proposal.steps, now)
   refusal
 }
 
@@ -258,11 +316,38 @@ fn Session.approve(edit self, proposal: Proposal) {
   }
 
   expect refusal is none and undone == expected
+  @files.revert(undone)
   for edit step in reverse @model.steps {
-    if not proposal.steps.has(step) { continue }
+    if not has_step(proposal.steps, step) { continue }
     step.undone_at = @model.undo_count
     @model.undo_count += 1
   }
+}
+
+fn Session.approve_redo(edit self, proposal: RedoProposal) {
+  refusal = @check_redo_refusal(proposal)
+  redone = @history.redo(proposal.plan) catch failure {
+    expect refusal == failure
+    return
+  }
+
+  var expected = Changes<Int, Int>()
+  for step in proposal.steps {
+    for (document, change) in step.changes {
+      expected.get_or_insert(document, []).push(Frozen.of(change))
+    }
+  }
+
+  expect refusal is none and redone == expected
+  @files.apply(redone)
+  for edit step in @model.steps {
+    if has_step(proposal.steps, step) { step.undone_at = none }
+  }
+}
+
+// A step is the same step, whenever it was undone.
+fn has_step(steps: [ModelStep], step: ModelStep) -> Bool {
+  steps.any(other => other.summary() == step.summary())
 }
 
 test "it agrees with the model on any calls" (calls: List<Call>) {
@@ -303,6 +388,34 @@ test "it agrees with the model in long sessions of wide steps" {
       13..=15 => :split(u8(rng.below(4)))
       16 => :close(document)
       17 => :reopen(document)
+      else => :forget(document)
+    })
+  }
+}
+
+// Recording drops what could be redone, so long plans to redo only come up where it's rare.
+test "it agrees with the model in long sessions that mostly undo and redo" {
+  var rng = random.new(each(0..40)), session = Session {}
+  for _ in 0..12 {
+    session.run(
+      :record_shared(List.filled_by(1 + rng.below(3), _ => Doc(rng.below(document_count))))
+    )
+  }
+
+  for _ in 0..100 {
+    document = Doc(rng.below(document_count))
+    session.run(match rng.below(50) {
+      0 => :record(document)
+      1 => :record_shared([document, Doc(rng.below(document_count))])
+      2..=4 => :propose(document)
+      5..=7 => :approve(u8(rng.below(3)))
+      8..=22 => :undo(document)
+      23..=26 => :propose_redo(document)
+      27..=30 => :approve_redo(u8(rng.below(3)))
+      31..=39 => :redo(document)
+      40..=43 => :split(u8(rng.below(14)))
+      44 => :close(document)
+      45..=48 => :reopen(document)
       else => :forget(document)
     })
   }
