@@ -10,6 +10,10 @@ fn undo_in(edit history: Edits, document: Int) -> Changes<Int, Int> {
   history.undo(history.plan_undo(document) else panic("{document} has nothing to undo"))
 }
 
+fn redo_in(edit history: Edits, document: Int) -> Changes<Int, Int> {
+  history.redo(history.plan_redo(document) else panic("{document} has nothing to redo"))
+}
+
 fn values(changes: [Frozen<Int>]) -> List<Int> { changes.map(change => change.value) }
 
 fn change_all(count: Int) -> List<(Int, Int)> { List.filled_by(count, document => (document, 0)) }
@@ -81,6 +85,62 @@ fn wide_step_closed_and_forgotten() -> Bool {
   closed.size == size - 1 and undo_in(edit history, 0).keys() == [0]
 }
 
+// Redoing the last step of the chain forces them all, and leaves each document as it was.
+fn long_chain_redone() -> Bool {
+  var history = Edits.new()
+  for link in 1..=size {
+    history.record_shared("move", [(link, link), (link + 1, link)])
+  }
+
+  before = List.filled_by(size + 2, document => history.steps(document))
+  _ = undo_in(edit history, 1)
+  plan = history.plan_redo(size + 1) else return false
+  if plan.steps.map(step => Int(step.action)) != List.filled_by(size, at => at + 1) { return false }
+  redone = history.redo(plan)
+  for document, steps in before {
+    if history.steps(document) != steps or history.next_redo(document) is not none { return false }
+  }
+
+  redone.size == size + 1 and values(redone[7]) == [6, 7]
+}
+
+// Each redo has many steps before and after it, which it shouldn't look at.
+fn one_by_one() -> Bool {
+  var history = Edits.new()
+  for change in 0..size { history.record_shared("move", [(0, change), (1, change)]) }
+  for _ in 0..size { _ = undo_in(edit history, 0) }
+  for change in 0..size {
+    if values(redo_in(edit history, 1)[0]) != [change] { return false }
+  }
+
+  history.next_redo(0) is none
+}
+
+// Each recording drops one step, and shouldn't pay for the many that stay.
+fn many_drops() -> Bool {
+  var history = Edits.new()
+  for change in 0..size {
+    history.record("type", 0, change)
+    history.record_shared("move", [(0, change), (1, change)])
+    _ = undo_in(edit history, 0)
+  }
+
+  history.steps(0).size == size and history.redo_steps(1).size == 1
+}
+
+// A wide step is redone whole, and then loses all but one of its documents to new work.
+fn wide_step_dropped() -> Bool {
+  var history = Edits.new()
+  rename = history.record_shared("rename", change_all(size))
+  _ = undo_in(edit history, 0)
+  if redo_in(edit history, 1).size != size { return false }
+  _ = undo_in(edit history, 0)
+  for document in 1..size { history.record("type", document, 1) }
+  if history.next_redo(0)?.forgotten.size != size - 1 { return false }
+  history.split(rename)
+  redo_in(edit history, 0).keys() == [0]
+}
+
 fn report(name: Str, start: MonotonicTime, is_right: Bool) {
   if not is_right { panic("wrong answer for {name}") }
   Console.print("{name}: {(Clock.monotonic() - start).ms()} ms")
@@ -93,4 +153,8 @@ fn main() {
   report("wide step", Clock.monotonic(), wide_step())
   report("many pieces", Clock.monotonic(), many_pieces())
   report("closed and forgotten", Clock.monotonic(), wide_step_closed_and_forgotten())
+  report("long chain redone", Clock.monotonic(), long_chain_redone())
+  report("one by one", Clock.monotonic(), one_by_one())
+  report("many drops", Clock.monotonic(), many_drops())
+  report("wide step dropped", Clock.monotonic(), wide_step_dropped())
 }

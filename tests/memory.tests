@@ -1,6 +1,6 @@
 // A history should take memory in proportion to what it's given.
 import tasks
-import ./helpers { Edits, plan }
+import ./helpers { Edits, plan, redo_plan }
 
 test "a label that lists thousands of files isn't kept once for each" {
   changes = List.filled_by(5_000, number => ("src/file{number}.py", "edit {number}"))
@@ -62,6 +62,23 @@ test "so does the memory that it takes to plan and undo all of it, split or not"
   })
 
   expect undone.values().sum(list => list.size) == (step_count + 1) * changes.size + 1
+}
+
+test "undoing and redoing again and again takes no more memory" {
+  (label, changes) = any_action()
+  first_name = changes[0].0
+  redone = tasks.isolated(limits: limits_for(2, label, changes), () => {
+    var history = Edits.new(), redone = 0
+    history.record_shared(label, changes)
+    for _ in 0..30 {
+      _ = history.undo(plan(history, first_name))
+      redone += history.redo(redo_plan(history, first_name)).size
+    }
+
+    redone
+  })
+
+  expect redone == 30 * changes.size
 }
 
 // Returns a label and changes, in every mix of small and large parts.
