@@ -1,54 +1,69 @@
 // A small editor that uses the package. It renames a function across three files, carries on
-// working, and then undoes the rename from one of them.
-import crossundo { ActionId, History, Plan }
+// working, and then undoes and redoes the rename from one of them.
+import crossundo { ActionId, History, Refusal, Step }
 
-// Files are named by their paths, and a change is the text that the file had before.
-type Editor { files: Map<Text, Text>, history: History<Text, Text> = History.new() }
+// A change is a file's whole text, before and after.
+data Edit { before: Text, after: Text }
+
+// Files are named by their paths.
+type Editor { files: Map<Text, Text>, history: History<Text, Edit> = History.new() }
 
 fn Editor.append(edit self, label: Str, path: Str, text: Str) {
-  @history.record(label, path, @files[path])
-  @files[path].add(text)
+  @history.record(label, path, @write(path, @files[path] + text))
 }
 
 fn Editor.rename(edit self, old_name: Str, new_name: Str) -> ignorable ActionId {
-  var changes = List<(Text, Text)>()
+  var changes = List<(Text, Edit)>()
   for path in @files.keys() {
     if not @files[path].contains(old_name) { continue }
-    changes.push((path, @files[path]))
-    @files[path] = @files[path].replace(old_name, new_name)
+    changes.push((path, @write(path, @files[path].replace(old_name, new_name))))
   }
 
   @history.record_shared("Rename {old_name} to {new_name}", changes)
 }
 
+fn Editor.write(edit self, path: Str, take after: Text) -> Edit {
+  Edit { before: replace(edit @files[path], after), after }
+}
+
 fn Editor.undo(edit self, path: Str) {
   plan = @history.plan_undo(path) else return
-  if plan.steps.any(step => step.is_shared()) and not is_approved(plan) { return }
+  if not is_approved("Undo in {path} would revert:", plan.steps) { return }
 
   // The history may have changed while the user was deciding, so this can always be refused.
-  undone = @history.undo(plan) catch refusal {
-    match refusal {
-      :stale => Console.print("  Refused, since more has been edited. Ask again.")
-      :must_split(_) => Console.print("  Refused, since a file is gone. Split the step first.")
-      :closed(paths) => Console.print("  Refused until you reopen {paths.join(" and ")}.")
-    }
-
-    return
-  }
-
-  for changed, texts in undone {
-    for text in texts { @files[changed] = text.value }
+  undone = @history.undo(plan) catch refusal { return explain(refusal) }
+  for changed, changes in undone {
+    for change in changes { @files[changed] = change.before }
   }
 }
 
-// A real editor would wait for an answer here.
-fn is_approved(plan: Plan<Text>) -> Bool {
-  Console.print("Undo in {plan.document} would revert:")
-  for step in plan.steps {
+fn Editor.redo(edit self, path: Str) {
+  plan = @history.plan_redo(path) else return
+  if not is_approved("Redo in {path} would bring back:", plan.steps) { return }
+
+  redone = @history.redo(plan) catch refusal { return explain(refusal) }
+  for changed, changes in redone {
+    for change in changes { @files[changed] = change.after }
+  }
+}
+
+// A real editor would wait for an answer here. A local step needs no question.
+fn is_approved(question: Str, steps: [Step<Text>]) -> Bool {
+  if not steps.any(step => step.is_shared()) { return true }
+  Console.print(question)
+  for step in steps {
     Console.print("  {step.label} ({step.documents.join(", ")})")
   }
 
   true
+}
+
+fn explain(refusal: Refusal<Text>) {
+  match refusal {
+    :stale => Console.print("  Refused, since more has been edited. Ask again.")
+    :must_split(_) => Console.print("  Refused, since a step has lost a file. Split it first.")
+    :closed(paths) => Console.print("  Refused until you reopen {paths.join(" and ")}.")
+  }
 }
 
 fn Editor.show(self, title: Str) {
@@ -81,4 +96,15 @@ fn main() {
   editor.history.split(editor.rename("area", "extent"))
   editor.undo("test.py")
   editor.show("After another rename was split, and undone in one file:")
+
+  editor.redo("test.py")
+  editor.rename("extent", "span")
+  editor.append("Type a comment", "main.py", "  # in mm")
+  editor.undo("shape.py")
+
+  // The rename comes back in every file, but the comment waits for a redo of its own.
+  editor.redo("shape.py")
+  editor.show("After a third rename was undone with a comment, and redone:")
+  editor.redo("main.py")
+  editor.show("After redoing the comment:")
 }

@@ -1,11 +1,16 @@
 import system { FakeLog, FakeStdout }
 
-test "the rename is undone in every file, and then a split one in just one file" {
+fn run_demo() -> Text {
   var stdout = FakeStdout.new()
   code = with Console = edit stdout, Log = FakeLog.new() { main() }
-  printed = stdout.out.utf8_lossy()
-  expect code == 0 and printed.contains("Refused until you reopen test.py.")
-  expect printed.ends_with("""
+  expect code == 0
+  stdout.out.utf8_lossy()
+}
+
+test "the rename is undone in every file, and then a split one in just one file" {
+  printed = run_demo()
+  expect printed.contains("Refused until you reopen test.py.")
+  expect printed.contains("""
     After reopening test.py and undoing:
       shape.py  def area(): ...
       main.py   print(area())
@@ -15,6 +20,24 @@ test "the rename is undone in every file, and then a split one in just one file"
       shape.py  def extent(): ...
       main.py   print(extent())
       test.py   assert area()
+      todo.txt  tidy up, ship
+
+    """)
+}
+
+test "a rename is redone in every file, and then the comment that was undone with it" {
+  expect run_demo().ends_with("""
+    Redo in shape.py would bring back:
+      Rename extent to span (shape.py, main.py, test.py)
+    After a third rename was undone with a comment, and redone:
+      shape.py  def span(): ...
+      main.py   print(span())
+      test.py   assert span()
+      todo.txt  tidy up, ship
+    After redoing the comment:
+      shape.py  def span(): ...
+      main.py   print(span())  # in mm
+      test.py   assert span()
       todo.txt  tidy up, ship
 
     """)
