@@ -5,7 +5,7 @@
 
 pub module
 
-part planning, moving, removing, rules, laws, proofs/plans, proofs/unrelated
+part planning, moving, removing, rules, laws, proofs/dropping, proofs/plans, proofs/unrelated
 
 // A panic partway through an undo or a redo would leave a shared step half done.
 must only panic explicitly
@@ -332,6 +332,7 @@ fn History.obstacle(self, direction: Direction, steps: [Step<Doc>]) -> Refusal<D
   }
 
   claim @is_obstacle(direction, result, steps)
+  claim (result is none) == @is_unblocked(steps)
 
   // This comes first, since the splits may leave fewer documents to reopen.
   incomplete = steps.filter(step => not step.forgotten.is_empty())

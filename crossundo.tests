@@ -18,3 +18,12 @@ test "the law in laws.stet tells related work from the rest" {
   expect not is_stale_after(edit history, plan, :record("type", 3, 0))
   expect is_stale_after(edit history, plan, :record("type", 2, 0))
 }
+
+test "so does the law for a plan to redo" {
+  var history = History<Int, Int>.new()
+  history.record_shared("rename", [(1, 0), (2, 0)])
+  _ = history.undo(try history.plan_undo(1))
+  plan = try history.plan_redo(1)
+  expect not is_redo_stale_after(edit history, plan, :record("type", 3, 0))
+  expect is_redo_stale_after(edit history, plan, :record("type", 2, 0))
+}

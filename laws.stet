@@ -1,8 +1,8 @@
-// A rule about several calls, as a function that makes them. It's only here for its claim.
+// Rules about several calls, as functions that make them. They're only here for their claims.
 
 part of crossundo
 
-// Any call that changes a history. A new one needs a case here, or the claim won't cover it.
+// Any call that changes a history. A new one needs a case here, or the claims won't cover it.
 type Work =
   | record(Text, Int, Int)
   | record_shared(Text, List<(Int, Int)>)
@@ -36,22 +36,149 @@ fn is_stale_after(edit history: History<Int, Int>, plan: Plan<Int>, work: Work) 
   }
 
   if history.refusal(plan) is some(:stale) { return true }
-  spec before = history
-  cut = history.cut_for(:undo, plan.document)  // Only the proof uses the two cuts.
-  perform(edit history, work, plan)
-  now = history.plan_undo(plan.document) else return true
-  cut_now = history.cut_for(:undo, plan.document)
-  prove if is_unrelated(work, plan.steps) { now.steps == plan.steps } by {
-    plan_is_kept(before, history, :undo, plan.document, plan.steps, now.steps, cut, cut_now)
-  }
-
+  perform_beside(edit history, work, :undo, plan.document, plan.steps)
   history.refusal(plan) is some(:stale)
 }
 
-fn perform(edit history: History<Int, Int>, work: Work, plan: Plan<Int>) {
-  proved require every step in plan.steps { history.is_forced_step(:undo, plan.document, step) }
-  claim if is_unrelated(work, plan.steps) { is_kept(old history, history, plan.steps) }
+fn is_redo_stale_after(edit history: History<Int, Int>, plan: RedoPlan<Int>, work: Work) -> Bool {
+  claim if (old history).plan_redo(plan.document) == plan and is_unrelated(work, plan.steps) {
+    not result and history.plan_redo(plan.document) == plan
+  }
 
+  if history.redo_refusal(plan) is some(:stale) { return true }
+  perform_beside(edit history, work, :redo, plan.document, plan.steps)
+  history.redo_refusal(plan) is some(:stale)
+}
+
+// Does the work while a plan of either kind is waiting.
+fn perform_beside(
+  edit history: History<Int, Int>,
+  work: Work,
+  direction: Direction,
+  document: Int,
+  steps: [Step<Int>],
+) {
+  proved require history.has_next(direction, document),
+    history.is_plan_for(direction, document, steps)
+  claim if is_unrelated(work, steps) {
+    history.has_next(direction, document)
+      and identical(history.steps_for(direction, document)[..], steps)
+  }
+
+  spec before = history
+  cut = history.cut_for(direction, document)  // Only the proof uses the cuts and the new steps.
+  proof request_is_touched(history, direction, document, steps)
+  perform_around(edit history, work, direction, document, steps)
+  prove if is_unrelated(work, steps) { history.has_next(direction, document) }
+  next = if direction is :undo { history.latest(document) } else { history.next_redo(document) }
+  if next is none { return }
+  cut_now = history.cut_for(direction, document)
+  now = history.steps_for(direction, document)
+  prove if is_unrelated(work, steps) { identical(now[..], steps) } by {
+    plan_is_kept(before, history, direction, document, steps, now, cut, cut_now)
+  }
+}
+
+fn perform_around(
+  edit history: History<Int, Int>,
+  work: Work,
+  direction: Direction,
+  requested: Int,
+  steps: [Step<Int>],
+) {
+  proved require every step in steps { history.is_forced_step(direction, requested, step) }
+  claim if is_unrelated(work, steps) { is_kept(old history, history, steps) }
+
+  prove every step in steps {
+    every document in step.documents { touches(steps, document) }
+  }
+
+  prove if work is :record_shared(_, changes) and is_unrelated(work, steps) {
+    every step in steps {
+      every document in step.documents { not is_changed(changes, document) }
+    }
+  }
+
+  prove every step in steps { step.action < history.next_action }
+  prove every step in steps {
+    if history.links.get(step.action) is some(link) {
+      every document, _ in link.positions { touches(steps, document) }
+    }
+  }
+
+  spec before = history
+  perform(edit history, work)
+  :record_shared(_, changes) = work else return
+  prove if is_unrelated(work, steps) { is_kept(before, history, steps) } by {
+    prove every step in steps {
+      every document in step.documents {
+        identical(history.stack(document), before.stack(document))
+          and history.cursor(document) == before.cursor(document)
+      }
+    }
+
+    prove every step in steps {
+      if before.links.get(step.action) is some(link) {
+        (every document, at in link.positions { not before.drops(changes, document, at) })
+          and step.documents.has(link.positions.key_at(0))
+          and not before.drops(changes, link.positions.key_at(0), link.positions.value_at(0))
+      }
+    }
+
+    prove every step in steps {
+      identical(history.links.get(step.action), before.links.get(step.action))
+    }
+  }
+}
+
+// Whether the user has given up the change at this position, by doing this work.
+spec fn gives_up(history: History<Int, Int>, work: Work, document: Int, at: Int) -> Bool {
+  match work {
+    :forget(other) => other == document
+    :record(_, other, _) => other == document and at >= history.cursor(document)
+    :record_shared(_, changes) => at >= history.cursor(document)
+      and any made in changes { made.0 == document }
+    else => false
+  }
+}
+
+// The harm that no call may do.
+fn perform_harmlessly(edit history: History<Int, Int>, work: Work) {
+  spec before = old history
+
+  // No change is lost, unless it was given up.
+  claim every document: Int {
+    every at, entry in before.stack(document) {
+      gives_up(before, work, document, at)
+        or identical(history.stack(document).get(at), some(entry))
+    }
+  }
+
+  // What's beneath a change never changes. A redo applies a change just when all of that is done,
+  // so it lands on exactly what it was first made on.
+  claim every document: Int {
+    every at, entry in history.stack(document) {
+      if entry.action < before.next_action {
+        every under in 0..=at {
+          identical(history.stack(document).get(under), before.stack(document).get(under))
+        }
+      }
+    }
+  }
+
+  // Only an undo or a redo changes whether a change counts as done, so none is handed back the same
+  // way twice in a row.
+  claim work is :undo(_) | :redo(_) or every document: Int {
+    every at, entry in history.stack(document) {
+      (at < history.cursor(document))
+        == (entry.action >= before.next_action or at < before.cursor(document))
+    }
+  }
+
+  perform(edit history, work)
+}
+
+fn perform(edit history: History<Int, Int>, work: Work) {
   match work {
     :record(label, document, change) => history.record(label, document, change)
     :record_shared(label, changes) => history.record_shared(label, changes)

@@ -19,7 +19,26 @@ fn History.drop_undone(edit self, changes: [(Doc, Change)]) {
       before.leaves(@links.get(action), was, changes[..done])
     }
 
+    spec so_far = self
     if @cursors.get(made.0) is some(kept) { @truncate(made.0, kept) }
+    prove every document: Doc {
+      is_changed(changes[..done + 1], document)
+        == (document == made.0 or is_changed(changes[..done], document))
+    }
+
+    prove every action, was in before.links {
+      before.leaves(@links.get(action), was, changes[..done + 1])
+    } by {
+      loses_one_more(
+        before,
+        was,
+        so_far.links.get(action),
+        @links.get(action),
+        changes[..done],
+        changes[..done + 1],
+        made.0,
+      )
+    }
   }
 }
 

@@ -47,6 +47,20 @@ spec fn is_within<Doc: Key + Copy + Owned>(
   }
 }
 
+proof fn request_is_touched<Doc: Key + Copy + Owned, Change: Owned>(
+  history: History<Doc, Change>,
+  direction: Direction,
+  requested: Doc,
+  steps: [Step<Doc>],
+) {
+  require history.has_next(direction, requested),
+    history.ends_with_request(direction, requested, steps)
+  claim touches(steps, requested)
+
+  steps_name_documents(history, steps)
+  prove history.lists(steps, requested, history.next(direction, requested))
+}
+
 // Each history's cut is legal in the other, so neither goes further. The two plans then have the
 // same steps, and those have only one order.
 proof fn plan_is_kept<Doc: Key + Copy + Owned, Change: Owned>(
