@@ -30,4 +30,10 @@ fn main() {
       Console.print("{step.label}: {undone.size} undone, {history.steps(sketch).size} left")
     }
   }
+
+  while history.plan_redo(sketch) is some(plan) and history.redo_refusal(plan) is none {
+    step = history.next_redo(sketch) else return
+    redone = history.redo(plan)
+    Console.print("{step.label}: {redone.size} redone, {history.redo_steps(sketch).size} left")
+  }
 }

@@ -30,6 +30,8 @@ release_and_expect <<END
 Fade again: 1 undone, 1 left
 Fade both: this plan has a shared step that has lost a document
 Fade both: 1 undone, 0 left
+Fade both: 1 redone, 1 left
+Fade again: 1 redone, 0 left
 END
 
 readme_block stet > src/main.stet
