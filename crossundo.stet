@@ -325,6 +325,7 @@ pub fn History.redo_refusal(self, plan: RedoPlan<Doc>) -> Refusal<Doc>? {
 
 // Says what holds back a plan that isn't stale. Only the claims need to know its direction.
 fn History.obstacle(self, direction: Direction, steps: [Step<Doc>]) -> Refusal<Doc>? {
+  // Only the pieces of a split step have the same action, and a piece has lost no document.
   proved require every later, one in steps {
     every earlier in 0..later {
       one.forgotten.is_empty() or is_sooner(direction, steps[earlier].action, one.action)
@@ -336,7 +337,6 @@ fn History.obstacle(self, direction: Direction, steps: [Step<Doc>]) -> Refusal<D
 
   // This comes first, since the splits may leave fewer documents to reopen.
   incomplete = steps.filter(step => not step.forgotten.is_empty())
-  proof incomplete_are_in_turn(direction, steps)
   if not incomplete.is_empty() { return :must_split(incomplete.map(step => step.action)) }
 
   closed = @closed_in(steps)

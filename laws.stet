@@ -69,7 +69,6 @@ fn perform_beside(
   cut = history.cut_for(direction, document)  // Only the proof uses the cuts and the new steps.
   proof request_is_touched(history, direction, document, steps)
   perform_around(edit history, work, direction, document, steps)
-  prove if is_unrelated(work, steps) { history.has_next(direction, document) }
   next = if direction is :undo { history.latest(document) } else { history.next_redo(document) }
   if next is none { return }
   cut_now = history.cut_for(direction, document)

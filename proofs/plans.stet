@@ -226,19 +226,3 @@ proof fn cut_is_unblocked<Doc: Key + Copy + Owned, Change: Owned>(
     }
   }
 }
-
-// Only the pieces of a split step have the same action, and a piece has no forgotten document.
-proof fn incomplete_are_in_turn<Doc: Key + Copy + Owned>(direction: Direction, steps: [Step<Doc>]) {
-  require every later, one in steps {
-    every earlier in 0..later {
-      one.forgotten.is_empty() or is_sooner(direction, steps[earlier].action, one.action)
-    }
-  }
-
-  claim are_in_turn(
-    direction,
-    steps.filter(step => not step.forgotten.is_empty()).map(step => step.action),
-  )
-
-  if steps.size > 0 { incomplete_are_in_turn(direction, steps[..steps.size - 1]) }
-}

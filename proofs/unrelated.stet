@@ -56,9 +56,6 @@ proof fn request_is_touched<Doc: Key + Copy + Owned, Change: Owned>(
   require history.has_next(direction, requested),
     history.ends_with_request(direction, requested, steps)
   claim touches(steps, requested)
-
-  steps_name_documents(history, steps)
-  prove history.lists(steps, requested, history.next(direction, requested))
 }
 
 // Each history's cut is legal in the other, so neither goes further. The two plans then have the
@@ -92,7 +89,6 @@ proof fn plan_is_kept<Doc: Key + Copy + Owned, Change: Owned>(
   // The new cut reaches only what both histories agree on, so it was legal before too.
   stays_whole(after, before, direction, cut, cut_after)
   prove is_within(direction, cut, cut_after)
-  prove after.is_forced(direction, requested, cut)
   steps_are_in_cut(before, direction, requested, steps, cut)
   steps_are_in_cut(after, direction, requested, steps_after, cut)
   steps_carry_over(before, after, direction, requested, steps, steps_after, cut)
