@@ -9,16 +9,16 @@ fn History.carry_out(
   document: Doc,
   steps: [Step<Doc>],
 ) -> Changes<Doc, Change> {
-  proved require @has_next(direction, document), @is_plan_for(direction, document, steps)
-  proved require @is_unblocked(steps)
+  proved require @has_next(direction, document)
+
+  // As a `proved require`, this would have to be proved by an importer's release, which can't.
+  spec is_approved = old (@is_plan_for(direction, document, steps) and @is_unblocked(steps))
+
   claim identical(self, History { ..old self, cursors: @cursors })
-  claim (old self).carries_out(self, direction, steps, result)
+  claim if is_approved { (old self).carries_out(self, direction, steps, result) }
 
   cut = @cut_for(direction, document)
-  proof plan_matches_cut(self, direction, document, steps, cut)
-  proof cut_is_unblocked(self, direction, steps, cut)
-  prove every other, kept in cut { @lists(steps, other, furthest(direction, kept)) }
-  proof cut_is_touched(self, direction, steps, cut)
+  proof if is_approved { cut_is_approved(self, direction, document, steps, cut) }
   changes = @changes_for(direction, cut)
   @move_to(direction, cut)
   changes

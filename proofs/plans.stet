@@ -226,3 +226,35 @@ proof fn cut_is_unblocked<Doc: Key + Copy + Owned, Change: Owned>(
     }
   }
 }
+
+// The cut for an approved plan moves just its steps, and nothing that's closed or incomplete.
+proof fn cut_is_approved<Doc: Key + Copy + Owned, Change: Owned>(
+  history: History<Doc, Change>,
+  direction: Direction,
+  requested: Doc,
+  steps: [Step<Doc>],
+  cut: Map<Doc, Size>,
+) {
+  require history.is_plan_for(direction, requested, steps), history.is_unblocked(steps)
+  require history.is_inside(direction, cut), history.fulfills(direction, requested, cut)
+  require history.is_forced(direction, requested, cut)
+  claim every document, stack in history.stacks {
+    every at in 0..stack.size {
+      history.moves(cut, document, at) == history.lists(steps, document, at)
+    }
+  }
+
+  claim every document, _ in cut {
+    touches(steps, document) and not history.closed.has(document)
+  }
+
+  claim every _, link in history.links {
+    link.forgotten.is_empty()
+      or every document, at in link.positions { not history.moves(cut, document, at) }
+  }
+
+  plan_matches_cut(history, direction, requested, steps, cut)
+  cut_is_unblocked(history, direction, steps, cut)
+  prove every document, kept in cut { history.lists(steps, document, furthest(direction, kept)) }
+  cut_is_touched(history, direction, steps, cut)
+}
