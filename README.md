@@ -96,7 +96,7 @@ The typing is in the rename's way, so it's undone first, and the paste is left a
 - No index is out of range, and the search for a plan always ends.
 
 ### Where the proofs stop
-- They're checked with Int for both documents and changes, and all but those in [laws.stet](laws.stet) with a pair of record types too. For your own types, your program's release proves again that no index is out of range, which adds about half a minute to the first one.
+- They're checked with Int for both documents and changes, and all but those in [laws.stet](laws.stet) with a pair of record types too. For your own types, your program's release proves again that no index is out of range, which adds about a minute to the first one.
 - They're about calls that return. A call can still run out of memory, and recording panics after 2^63 actions, which is the only rule that's checked at run time.
 - They end where `undo` and `redo` hand the changes back. Showing the plan, and reverting or applying the changes, are up to your program.
 - The proofs in laws.stet are those on unrelated work, on what a change is redone on top of, and that no change is lost. They cover the calls that it lists, which today are all that change a history.

@@ -78,6 +78,7 @@ fn perform_beside(
   }
 }
 
+// Unrelated work leaves these steps, and their documents, as they were.
 fn perform_around(
   edit history: History<Int, Int>,
   work: Work,
