@@ -255,6 +255,5 @@ proof fn cut_is_approved<Doc: Key + Copy + Owned, Change: Owned>(
 
   plan_matches_cut(history, direction, requested, steps, cut)
   cut_is_unblocked(history, direction, steps, cut)
-  prove every document, kept in cut { history.lists(steps, document, furthest(direction, kept)) }
   cut_is_touched(history, direction, steps, cut)
 }
