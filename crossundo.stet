@@ -19,6 +19,7 @@ pub data Step<Doc: Key + Copy + Owned> {
   label: Frozen<Text>,  // A plan may have thousands of pieces of one step, which share this.
   documents: List<Doc>,
   forgotten: List<Doc> = [],  // It touched these too, but has lost them for good.
+  joined: Size = 0,  // How many changes have joined it, so that a plan made before one is stale.
 }
 
 // Whether `split` would accept this step, if it's still in the history. Only a shared step can have
@@ -69,7 +70,8 @@ type Entry<Change: Owned> {
   piece: Size,
   label: Frozen<Text>,
   changes: List<Frozen<Change>>,
-}
+  joined: Size = 0,  // How many of the changes were added by `continue_step`.
+} where joined <= changes.size
 
 // Ties a shared step's entries together, by saying where it is in each document's stack. A stack
 // only changes at its end, so an entry never moves.
@@ -127,6 +129,28 @@ pub fn History.record(
   entry = Entry { action, piece: 0, label: Frozen.of(copy label), changes: [Frozen.of(change)] }
   @stacks.get_or_insert(document, []).push(entry)
   action
+}
+
+// Adds a change to the document's latest step, if that's local, has this label, and has nothing to
+// redo after it. Otherwise it does what `record` does. It returns the id of the change's step.
+pub fn History.continue_step(
+  edit self,
+  label: Str,
+  document: Doc,
+  take change: Change,
+) -> ignorable ActionId {
+  if not @can_join(label, document) { return @record(label, document, change) }
+  edit stack = @stacks[document]
+  edit entry = stack[stack.size - 1]
+  entry.changes.push(Frozen.of(change))
+  entry.joined += 1
+  entry.action
+}
+
+fn History.can_join(self, label: Str, document: Doc) -> Bool {
+  stack = @entries(document)
+  last = stack.last() else return false
+  @done_count(document) == stack.size and not @links.has(last.action) and last.label.value == label
 }
 
 // Records one step that made all of these changes, in this order. A document may have several. If
@@ -482,6 +506,7 @@ fn History.step_of(self, document: Doc, entry: Entry<Change>) -> Step<Doc> {
 
   action = entry.action
   label = entry.label
-  link = @links.get(action) else return Step { action, label, documents: [document] }
+  link = @links.get(action)
+    else return Step { action, label, documents: [document], joined: entry.joined }
   Step { action, label, documents: link.positions.keys(), forgotten: link.forgotten }
 }

@@ -160,9 +160,11 @@ spec fn History.describes(self, step: Step<Doc>, document: Doc, entry: Entry<Cha
   step.action == entry.action
     and step.label == entry.label
     and if @links.get(entry.action) is some(link) {
-      step.documents == link.positions.keys() and step.forgotten == link.forgotten
+      step.documents == link.positions.keys()
+        and step.forgotten == link.forgotten
+        and step.joined == 0
     } else {
-      step.documents == [document] and step.forgotten.is_empty()
+      step.documents == [document] and step.forgotten.is_empty() and step.joined == entry.joined
     }
 }
 

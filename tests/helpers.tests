@@ -8,6 +8,11 @@ pub fn act(edit history: Edits, label: Str, documents: Str) -> ignorable ActionI
   history.record_shared(label, documents.char_list().map(letter => ("{letter}", "{label}")))
 }
 
+// Records a step from its changes, each of which starts with its document's letter.
+pub fn make(edit history: Edits, label: Str, changes: Str) -> ignorable ActionId {
+  history.record_shared(label, changes.words().map(change => ("{change[..1]}", "{change}")))
+}
+
 // Writes steps as "type:b rename:ab".
 pub fn outline(steps: [Step<Text>]) -> Text {
   steps.map(step => "{step.label}:{step.documents.join("")}").join(" ")

@@ -1,12 +1,7 @@
-import crossundo { ActionId, History, RedoPlan }
+import crossundo { History, RedoPlan }
 import ./helpers {
-  Edits, act, history_of, outline, plan, planned, redo_in, redo_plan, redo_planned, reverted,
+  Edits, act, history_of, make, outline, plan, planned, redo_in, redo_plan, redo_planned, reverted,
   undo_in,
-}
-
-// Records a step from its changes, each of which starts with its document's letter.
-fn make(edit history: Edits, label: Str, changes: Str) -> ignorable ActionId {
-  history.record_shared(label, changes.words().map(change => ("{change[..1]}", "{change}")))
 }
 
 test "a redone step is as it was, and can be undone again" {

@@ -1,0 +1,114 @@
+import crossundo { History }
+import ./helpers { Edits, make, outline, plan, planned, redo_in, redo_plan, reverted, undo_in }
+
+// Continues with a change that starts with its document's letter, and returns its step's id.
+fn carry_on(edit history: Edits, label: Str, change: Str) -> ignorable Int {
+  Int(history.continue_step(label, change[..1], change))
+}
+
+test "a run of typing is one step, and uses one id" {
+  var history = Edits.new()
+  for letter in ["h", "e", "y"] { expect Int(history.continue_step("Type", "a", letter)) == 1 }
+  expect outline(history.steps("a")) == "Type:a" and history.latest("a")?.joined == 2
+  expect Int(history.record("Paste", "b", "b1")) == 2
+  expect undo_in(edit history, "a") == "a=y,e,h"
+  expect redo_in(edit history, "a") == "a=h,e,y"
+}
+
+test "recording always starts a step, and so does any other label" {
+  var history = Edits.new()
+  expect Int(history.record("Type", "a", "a1")) == 1
+  expect Int(history.record("Type", "a", "a2")) == 2
+  expect carry_on(edit history, "Type", "a3") == 2
+  expect carry_on(edit history, "Delete", "a4") == 3
+  expect carry_on(edit history, "Type", "a5") == 4
+  expect carry_on(edit history, "type", "a6") == 5
+  for changes in ["a=a6", "a=a5", "a=a4", "a=a3,a2", "a=a1"] {
+    expect undo_in(edit history, "a") == changes
+  }
+}
+
+test "a run outlives work in other documents, and keeps its place in a plan" {
+  var history = Edits.new()
+  make(edit history, "Rename", "a1 b1 d1")
+  for (change, id) in [("b2", 2), ("a2", 3), ("c1", 4), ("a3", 3), ("b3", 2)] {
+    expect carry_on(edit history, "Type", change) == id
+  }
+
+  expect planned(history, "d") == "Type:a Type:b Rename:abd"
+  expect undo_in(edit history, "d") == "a=a3,a2,a1 b=b3,b2,b1 d=d1"
+}
+
+test "a shared step is never joined, even once it has lost its other documents" {
+  var history = Edits.new()
+  make(edit history, "Format", "a1 b1")
+  expect carry_on(edit history, "Format", "a2") == 2
+  expect history.latest("a")?.is_shared() == false
+  history.forget("a")
+  expect carry_on(edit history, "Format", "b2") == 3
+  expect undo_in(edit history, "b") == "b=b2"
+}
+
+test "a piece of a split step is joined, even in a closed document" {
+  var history = Edits.new()
+  history.split(make(edit history, "Format", "a1 b1"))
+  history.close("a")
+  expect carry_on(edit history, "Format", "a2") == 1 and history.is_closed("a")
+  history.reopen("a")
+  expect undo_in(edit history, "a") == "a=a2,a1"
+  expect undo_in(edit history, "b") == "b=b1"
+}
+
+test "a step is only joined while there's nothing to redo" {
+  var history = Edits.new()
+  carry_on(edit history, "Type", "a1")
+  history.record("Paste", "a", "a2")
+  _ = undo_in(edit history, "a")
+  expect carry_on(edit history, "Type", "a3") == 3 and history.redo_steps("a").is_empty()
+  expect undo_in(edit history, "a") == "a=a3"
+  expect redo_in(edit history, "a") == "a=a3"
+  expect carry_on(edit history, "Type", "a4") == 3
+  expect undo_in(edit history, "a") == "a=a4,a3"
+  expect undo_in(edit history, "a") == "a=a1"
+}
+
+test "a plan to undo is stale once a change joins one of its steps" {
+  var history = Edits.new()
+  make(edit history, "Rename", "a1 b1")
+  carry_on(edit history, "Type", "b2")
+  approved = plan(history, each("a", "b"))
+  carry_on(edit history, "Type", "b3")
+  before = history
+  expect history.undo(approved) fails :stale
+  expect history == before
+  expect undo_in(edit history, "a") == "a=a1 b=b3,b2,b1"
+}
+
+test "so is a plan to redo, though its step is next again" {
+  var history = Edits.new()
+  carry_on(edit history, "Type", "a1")
+  _ = undo_in(edit history, "a")
+  approved = redo_plan(history, "a")
+  _ = history.redo(approved)
+  carry_on(edit history, "Type", "a2")
+  _ = undo_in(edit history, "a")
+  expect history.redo(approved) fails :stale
+  expect redo_in(edit history, "a") == "a=a1,a2"
+}
+
+test "a plan outlives a run in another document, even in a piece of the same action" {
+  var history = Edits.new()
+  history.split(make(edit history, "Format", "a1 b1"))
+  approved = plan(history, "a")
+  expect carry_on(edit history, "Format", "b2") == 1
+  expect reverted(history.undo(approved)) == "a=a1"
+}
+
+unique type Stroke { width: F64 }
+
+test "a change that joins needn't be something that can be copied or compared" {
+  var history = History<Int, Stroke>.new()
+  for width in [0.5, 1.5] { history.continue_step("Draw", 7, Stroke { width }) }
+  undone = history.undo(try history.plan_undo(7))
+  expect undone[7].map(stroke => stroke.width) == [1.5, 0.5]
+}
