@@ -9,12 +9,14 @@ const document_count = 5
 
 type Doc = Int where 0 <= it < document_count
 
-// Each change is a number that's only used once, and each action has its own label.
+// Each change is a number that's only used once. Each action has its own label, unless it was begun
+// by continuing.
 data ModelStep {
   action: ActionId,
   label: Text,
   changes: List<(Int, Int)>,
   forgotten: List<Int> = [],
+  joined: Int = 0,
   undone_at: Int? = none,  // While it's undone, this says how many steps were undone before it.
 }
 
@@ -24,15 +26,19 @@ fn ModelStep.touches(self, document: Int) -> Bool { @documents().has(document) }
 
 fn ModelStep.is_done(self) -> Bool { @undone_at is none }
 
+fn ModelStep.is_local(self) -> Bool { @documents().size + @forgotten.size == 1 }
+
 fn ModelStep.summary(self) -> Summary {
-  (@action, @label, @documents().sorted(), @forgotten.sorted())
+  (@action, @label, @documents().sorted(), @forgotten.sorted(), @joined)
 }
 
-// A step's action, label, documents and forgotten documents.
-type Summary = (ActionId, Text, List<Int>, List<Int>)
+// A step's action, label, documents, forgotten documents and count of changes that joined it.
+type Summary = (ActionId, Text, List<Int>, List<Int>, Int)
 
 fn summaries(steps: [Step<Int>]) -> List<Summary> {
-  steps.map(step => (step.action, step.label, step.documents.sorted(), step.forgotten.sorted()))
+  steps.map(
+    step => (step.action, step.label, step.documents.sorted(), step.forgotten.sorted(), step.joined)
+  )
 }
 
 data Model { steps: List<ModelStep> = [], closed: Set<Int> = Set(), undo_count: Int = 0 }
@@ -43,10 +49,24 @@ fn Model.undone(self, document: Int) -> List<ModelStep> {
   steps.sorted_by(step => step.undone_at else 0).reversed()
 }
 
+fn Model.find_latest(self, document: Int) -> Int? {
+  @steps.find_last_where(step => step.touches(document) and step.is_done())
+}
+
+// Adds the change to the document's next step to undo, if it may, and returns that step's action.
+fn Model.join(edit self, label: Str, document: Int, change: Int) -> ActionId? {
+  at = try @find_latest(document)
+  if not @undone(document).is_empty() { return none }
+  edit step = @steps[at]
+  if not step.is_local() or step.label != label { return none }
+  step.changes.push((document, change))
+  step.joined += 1
+  step.action
+}
+
 // Returns the steps to undo, oldest first.
 fn Model.plan(self, document: Int) -> List<ModelStep> {
-  requested =
-    @steps.find_last_where(step => step.touches(document) and step.is_done()) else return []
+  requested = @find_latest(document) else return []
   var chosen: List<Int> = [requested]
   while @find_obstacle(chosen) is some(obstacle) { chosen.push(obstacle) }
   chosen.sorted().map(at => @steps[at])
@@ -91,7 +111,7 @@ fn Model.find_needed(self, chosen: [ModelStep]) -> ModelStep? {
 // Returns whether the action had a shared step.
 fn Model.split(edit self, action: ActionId) -> Bool {
   at = @steps.find_where(step => step.action == action) else return false
-  if @steps[at].documents().size + @steps[at].forgotten.size == 1 { return false }
+  if @steps[at].is_local() { return false }
   whole = @steps.remove(at)
   for document in whole.documents() {
     changes = whole.changes.filter(change => change.0 == document)
@@ -146,10 +166,12 @@ fn Files.apply(edit self, redone: Changes<Int, Int>) {
 data Proposal { plan: Plan<Int>, steps: List<ModelStep> }
 data RedoProposal { plan: RedoPlan<Int>, steps: List<ModelStep> }
 
-// A u8 picks one of the actions or proposals so far.
+// A u8 picks one of the actions, steps or proposals so far.
 type Call =
   | record(Doc)
   | record_shared(List<Doc>)
+  | continue_latest(Doc)  // With the label of the document's next step to undo.
+  | continue_as(Doc, u8)  // With the label of any step.
   | propose(Doc)
   | approve(u8)
   | undo(Doc)
@@ -181,6 +203,13 @@ fn Session.run(edit self, call: Call) {
     :record_shared(documents) => {
       changes = documents.map(document => (Int(document), @new_change()))
       @note_action(@history.record_shared(label, changes), label, changes)
+    }
+    :continue_latest(document) => {
+      latest = @model.find_latest(document).map(at => @model.steps[at])
+      @continue_step(latest?.label else label, document)
+    }
+    :continue_as(document, pick) => {
+      @continue_step(recent(@model.steps, pick)?.label else label, document)
     }
     :propose(document) => if @propose(document) is some(proposal) { @proposals.push(proposal) }
     :approve(pick) => if recent(@proposals, pick) is some(proposal) { @approve(proposal) }
@@ -245,8 +274,19 @@ fn Session.new_change(edit self) -> Int {
   @change_count
 }
 
+fn Session.continue_step(edit self, label: Str, document: Int) {
+  change = @new_change()
+  action = @history.continue_step(label, document, change)
+  if @model.join(label, document, change) is some(joined) {
+    expect action == joined
+    @files.make(document, change)
+  } else {
+    @note_action(action, label, [(document, change)])
+  }
+}
+
 fn Session.note_action(edit self, action: ActionId, label: Str, take changes: List<(Int, Int)>) {
-  expect not @actions.has(action)
+  expect Int(action) == @actions.size + 1
   @actions.push(action)
   for (document, change) in changes {
     @model.drop(document, step => not step.is_done())
@@ -416,6 +456,31 @@ test "it agrees with the model in long sessions that mostly undo and redo" {
       40..=43 => :split(u8(rng.below(14)))
       44 => :close(document)
       45..=48 => :reopen(document)
+      else => :forget(document)
+    })
+  }
+}
+
+// There are just three documents here, so that a change often joins a step that a plan is waiting
+// on.
+test "it agrees with the model in long sessions that mostly continue" {
+  var rng = random.new(each(0..40)), session = Session {}
+  for _ in 0..120 {
+    document = Doc(rng.below(3))
+    session.run(match rng.below(40) {
+      0 => :record(document)
+      1..=3 => :record_shared([document, Doc(rng.below(3))])
+      4..=13 => :continue_latest(document)
+      14..=16 => :continue_as(document, u8(rng.below(4)))
+      17..=18 => :propose(document)
+      19..=20 => :approve(u8(rng.below(3)))
+      21..=25 => :undo(document)
+      26..=28 => :propose_redo(document)
+      29 => :approve_redo(u8(rng.below(3)))
+      30..=33 => :redo(document)
+      34..=35 => :split(u8(rng.below(4)))
+      36 => :close(document)
+      37..=38 => :reopen(document)
       else => :forget(document)
     })
   }
