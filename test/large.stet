@@ -141,6 +141,32 @@ fn wide_step_dropped() -> Bool {
   redo_in(edit history, 0).keys() == [0]
 }
 
+// Each change joins a step that's already long, which it shouldn't copy or look through.
+fn long_run() -> Bool {
+  var history = Edits.new()
+  for change in 0..2 * size {
+    if Int(history.continue_step("Type", 0, change)) != 1 { return false }
+  }
+
+  if history.steps(0).size != 1 { return false }
+  typed = List.filled_by(2 * size, change => change)
+  values(undo_in(edit history, 0)[0]) == typed.reversed()
+    and values(redo_in(edit history, 0)[0]) == typed
+}
+
+// An editor may plan again after each keystroke, which shouldn't pay for the length of the run.
+fn long_run_planned() -> Bool {
+  var history = Edits.new()
+  history.record_shared("rename", change_all(2))
+  for change in 0..size {
+    plan = history.plan_undo(0) else return false
+    history.continue_step("Type", 1, change)
+    if history.refusal(plan) != :stale { return false }
+  }
+
+  undo_in(edit history, 0)[1].size == size + 1
+}
+
 fn report(name: Str, start: MonotonicTime, is_right: Bool) {
   if not is_right { panic("wrong answer for {name}") }
   Console.print("{name}: {(Clock.monotonic() - start).ms()} ms")
@@ -157,4 +183,6 @@ fn main() {
   report("one by one", Clock.monotonic(), one_by_one())
   report("many drops", Clock.monotonic(), many_drops())
   report("wide step dropped", Clock.monotonic(), wide_step_dropped())
+  report("long run", Clock.monotonic(), long_run())
+  report("long run planned", Clock.monotonic(), long_run_planned())
 }
