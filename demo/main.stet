@@ -1,5 +1,5 @@
 // A small editor that uses the package. It renames a function across three files, carries on
-// working, and then undoes and redoes the rename from one of them.
+// typing, and then undoes and redoes the rename from one of them.
 import crossundo { ActionId, History, Refusal, Step }
 
 // A change is a file's whole text, before and after.
@@ -8,8 +8,17 @@ data Edit { before: Text, after: Text }
 // Files are named by their paths.
 type Editor { files: Map<Text, Text>, history: History<Text, Edit> = History.new() }
 
-fn Editor.append(edit self, label: Str, path: Str, text: Str) {
-  @history.record(label, path, @write(path, @files[path] + text))
+// Records each keystroke as it happens. The first comes after a pause, so it starts a step, and the
+// rest join that.
+fn Editor.type_run(edit self, label: Str, path: Str, keys: Str) {
+  for at, key in keys.char_list() {
+    change = @write(path, "{@files[path]}{key}")
+    if at == 0 {
+      @history.record(label, path, change)
+    } else {
+      @history.continue_step(label, path, change)
+    }
+  }
 }
 
 fn Editor.rename(edit self, old_name: Str, new_name: Str) -> ignorable ActionId {
@@ -82,10 +91,15 @@ fn main() {
   }
 
   editor.rename("area", "size")
-  editor.append("Type a comment", "main.py", "  # in cm")
-  editor.append("Add a task", "todo.txt", ", ship")
+  editor.type_run("Type a comment", "main.py", "  # in cm")
+  editor.type_run("Add a task", "todo.txt", ", ship")
+  editor.type_run("Add a task", "todo.txt", ", relax")
+  editor.show("After a rename and three runs of typing:")
+
+  // One undo takes back a whole run, and stops at the pause before it.
+  editor.undo("todo.txt")
   editor.history.close("test.py")
-  editor.show("After a rename and two edits:")
+  editor.show("After undoing the last run:")
 
   // The comment is in the rename's way, but the task isn't.
   editor.undo("shape.py")
@@ -99,7 +113,7 @@ fn main() {
 
   editor.redo("test.py")
   editor.rename("extent", "span")
-  editor.append("Type a comment", "main.py", "  # in mm")
+  editor.type_run("Type a comment", "main.py", "  # in mm")
   editor.undo("shape.py")
 
   // The rename comes back in every file, but the comment waits for a redo of its own.

@@ -7,6 +7,25 @@ fn run_demo() -> Text {
   stdout.out.utf8_lossy()
 }
 
+test "a run of typing is undone at once, and is one step in a plan" {
+  expect run_demo().starts_with("""
+    After a rename and three runs of typing:
+      shape.py  def size(): ...
+      main.py   print(size())  # in cm
+      test.py   assert size()
+      todo.txt  tidy up, ship, relax
+    After undoing the last run:
+      shape.py  def size(): ...
+      main.py   print(size())  # in cm
+      test.py   assert size()
+      todo.txt  tidy up, ship
+    Undo in shape.py would revert:
+      Type a comment (main.py)
+      Rename area to size (shape.py, main.py, test.py)
+
+    """)
+}
+
 test "the rename is undone in every file, and then a split one in just one file" {
   printed = run_demo()
   expect printed.contains("Refused until you reopen test.py.")
