@@ -113,15 +113,7 @@ pub fn History.record(
     (old self).records(self, result, label, other, [(document, old change)])
   }
 
-  // A step that was undone here loses this document, and no other step's sharing changes.
-  claim every action, _ in @links { (old @links).has(action) }
-  claim every action, was in old @links {
-    if was.positions.get(document) is some(at) and at >= (old self).cursor(document) {
-      remembers(@links.get(action), was, document)
-    } else {
-      identical(@links.get(action), some(was))
-    }
-  }
+  claim (old self).unlinks_undone(self, document)
 
   if @cursors.get(document) is some(kept) { @truncate(document, kept) }
   action = @next_action
@@ -139,6 +131,25 @@ pub fn History.continue_step(
   document: Doc,
   take change: Change,
 ) -> ignorable ActionId {
+  spec before = old self
+  spec joins = before.is_joinable(label, document)
+
+  claim identical(@closed, before.closed)
+  claim if joins {
+    identical(self, History { ..before, stacks: @stacks })
+      and is_extended(before.stack(document), @stack(document), result, old change)
+      and every other: Doc {
+        other == document or identical(@stack(other), before.stack(other))
+      }
+  }
+
+  claim joins or (result == before.next_action and result < @next_action)
+  claim joins or every other: Doc {
+    before.records(self, result, label, other, [(document, old change)])
+  }
+
+  claim joins or before.unlinks_undone(self, document)
+
   if not @can_join(label, document) { return @record(label, document, change) }
   edit stack = @stacks[document]
   edit entry = stack[stack.size - 1]
@@ -148,6 +159,8 @@ pub fn History.continue_step(
 }
 
 fn History.can_join(self, label: Str, document: Doc) -> Bool {
+  claim result == @is_joinable(label, document)
+
   stack = @entries(document)
   last = stack.last() else return false
   @done_count(document) == stack.size and not @links.has(last.action) and last.label.value == label

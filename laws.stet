@@ -6,6 +6,7 @@ part of crossundo
 type Work =
   | record(Text, Int, Int)
   | record_shared(Text, List<(Int, Int)>)
+  | continue_step(Text, Int, Int)
   | undo(Plan<Int>)
   | redo(RedoPlan<Int>)
   | split(ActionId)
@@ -16,7 +17,8 @@ type Work =
 // The work changes none of these steps, and none of their documents' histories.
 spec fn is_unrelated(work: Work, steps: [Step<Int>]) -> Bool {
   match work {
-    :record(_, document, _) | :forget(document) => not touches(steps, document)
+    :record(_, document, _) | :continue_step(_, document, _) | :forget(document) =>
+      not touches(steps, document)
     :record_shared(_, changes) => every made in changes { not touches(steps, made.0) }
     :undo(other) => are_apart(other.steps, steps)
     :redo(other) => are_apart(other.steps, steps)
@@ -33,6 +35,13 @@ spec fn are_apart(one: [Step<Int>], other: [Step<Int>]) -> Bool {
 fn is_stale_after(edit history: History<Int, Int>, plan: Plan<Int>, work: Work) -> Bool {
   claim if (old history).plan_undo(plan.document) == plan and is_unrelated(work, plan.steps) {
     not result and history.plan_undo(plan.document) == plan
+  }
+
+  // But a change that joins one of its steps wasn't approved, so that does.
+  claim if work is :continue_step(label, document, _)
+      and (old history).is_joinable(label, document)
+      and (old history).lists(plan.steps, document, (old history).next(:undo, document)) {
+    result
   }
 
   if history.refusal(plan) is some(:stale) { return true }
@@ -135,22 +144,43 @@ fn perform_around(
 spec fn gives_up(history: History<Int, Int>, work: Work, document: Int, at: Int) -> Bool {
   match work {
     :forget(other) => other == document
-    :record(_, other, _) => other == document and at >= history.cursor(document)
+    :record(_, other, _) | :continue_step(_, other, _) =>
+      other == document and at >= history.cursor(document)
     :record_shared(_, changes) => at >= history.cursor(document)
       and any made in changes { made.0 == document }
     else => false
   }
 }
 
+// Whether this work may turn the entry at this position into `now`. It has to be left as it is,
+// unless it's a local step that's done, and is continued in its own document under its own label.
+spec fn survives(
+  history: History<Int, Int>,
+  work: Work,
+  document: Int,
+  at: Int,
+  now: Entry<Int>?,
+) -> Bool {
+  was = history.stack(document).get(at) else return false
+  entry = now else return false
+  identical(entry, was)
+    or (work is :continue_step(label, other, change)
+      and other == document
+      and was.label == label
+      and not history.links.has(was.action)
+      and at < history.cursor(document)
+      and is_joined(was, entry, change))
+}
+
 // The harm that no call may do.
 fn perform_harmlessly(edit history: History<Int, Int>, work: Work) {
   spec before = old history
 
-  // No change is lost, unless it was given up.
+  // No change is lost, unless it was given up, and none joins the wrong step.
   claim every document: Int {
-    every at, entry in before.stack(document) {
+    every at in 0..before.stack(document).size {
       gives_up(before, work, document, at)
-        or identical(history.stack(document).get(at), some(entry))
+        or survives(before, work, document, at, history.stack(document).get(at))
     }
   }
 
@@ -159,8 +189,21 @@ fn perform_harmlessly(edit history: History<Int, Int>, work: Work) {
   claim every document: Int {
     every at, entry in history.stack(document) {
       if entry.action < before.next_action {
-        every under in 0..=at {
+        survives(before, work, document, at, entry) and every under in 0..at {
           identical(history.stack(document).get(under), before.stack(document).get(under))
+        }
+      }
+    }
+  }
+
+  // A step that looks as it did has the changes that it had, so none slips into an approved plan.
+  claim every document: Int {
+    every at, was in before.stack(document) {
+      every step: Step<Int> {
+        if history.stack(document).get(at) is some(now)
+            and before.describes(step, document, was)
+            and history.describes(step, document, now) {
+          identical(now.changes, was.changes)
         }
       }
     }
@@ -182,6 +225,7 @@ fn perform(edit history: History<Int, Int>, work: Work) {
   match work {
     :record(label, document, change) => history.record(label, document, change)
     :record_shared(label, changes) => history.record_shared(label, changes)
+    :continue_step(label, document, change) => history.continue_step(label, document, change)
     :undo(other) => _ = history.undo(other) catch _ { return }
     :redo(other) => _ = history.redo(other) catch _ { return }
     :split(action) => history.split(action) catch _ {}

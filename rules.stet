@@ -404,6 +404,49 @@ spec fn History.records(
       == @cursor(document) + if is_changed(changes, document) { 1 } else { 0 }
 }
 
+// A step that was undone in this document has lost it, and no other step's sharing has changed.
+spec fn History.unlinks_undone(self, after: History<Doc, Change>, document: Doc) -> Bool {
+  (every action, _ in after.links { @links.has(action) }) and every action, was in @links {
+    if was.positions.get(document) is some(at) and at >= @cursor(document) {
+      remembers(after.links.get(action), was, document)
+    } else {
+      identical(after.links.get(action), some(was))
+    }
+  }
+}
+
+// The document's next step to undo is local and has this label, and there's nothing to redo.
+spec fn History.is_joinable(self, label: Str, document: Doc) -> Bool {
+  entry = @stack(document).get(@next(:undo, document)) else return false
+  not @links.has(entry.action) and entry.label == label and not @has_next(:redo, document)
+}
+
+// The stack's last entry, which is this action's, gained the change, and nothing else is altered.
+spec fn is_extended<Change: Owned>(
+  before: [Entry<Change>],
+  after: [Entry<Change>],
+  action: ActionId,
+  change: Change,
+) -> Bool {
+  last = before.size - 1
+  after.size == before.size
+    and last >= 0
+    and identical(after[..last], before[..last])
+    and before[last].action == action
+    and is_joined(before[last], after[last], change)
+}
+
+// It's the same entry, with this change after its others.
+spec fn is_joined<Change: Owned>(was: Entry<Change>, now: Entry<Change>, change: Change) -> Bool {
+  now.action == was.action
+    and now.piece == was.piece
+    and now.label == was.label
+    and now.joined == was.joined + 1
+    and now.changes.size == was.changes.size + 1
+    and identical(now.changes[..was.changes.size], was.changes[..])
+    and identical(now.changes[was.changes.size].value, change)
+}
+
 // Whether recording these changes drops the entry at this position.
 spec fn History.drops(self, changes: [(Doc, Change)], document: Doc, at: Int) -> Bool {
   is_changed(changes, document) and at >= @cursor(document)

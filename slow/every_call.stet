@@ -16,6 +16,7 @@ fn main() {
   var history = History<File, Edit>.new()
   history.record_shared("Fade both", [(sketch, fade()), (poster, fade())])
   history.record("Fade again", sketch, fade())
+  history.continue_step("Fade again", sketch, fade())
 
   history.close(sketch)
   if history.is_closed(sketch) { history.reopen(sketch) }
