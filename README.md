@@ -86,28 +86,29 @@ The typing is in the rename's way, so it's undone first, and the paste is left a
 - Planning, undoing and redoing take time that depends on the size of the plan, and not of the history. Recording also pays for what it drops. Continuing is no slower for a step that's already long. Recording, undoing and redoing a chain of 500,000 shared steps takes about three seconds. Each step that you're given has its own list of all its documents, so call `latest` for the document on screen, and not for every one.
 
 ## What's proved
-- **All or none.** Each shared step is always done in all the documents that it still has, or undone in them all. One that has lost a document is neither undone nor redone. A step stays shared until it's split or has lost all its documents.
-- **Only what's forced.** A plan lists a step exactly when there's no way to undo or redo the requested step without that one, and keep the rules above and below.
-- **A plan shows what will happen.** It lists each step once, newest first for an undo and oldest first for a redo, and the last is the one that was asked for. Each has the label that it was recorded with, even after a split or a `forget`, and names just its own documents. `latest`, `steps`, `next_redo` and `redo_steps` show a document's steps in the same way, and `is_shared` is true exactly when `split` would accept the step.
+- **All or none.** Each shared step is always done in all the documents that it still has, or undone in them all. One that has lost a document can't be undone or redone until it's split. A step stays shared until it's split or has lost all its documents.
+- **Only what's forced.** A plan lists the step that you asked for, and another step exactly when leaving it out would half undo or half redo a shared step, or take a document's steps out of order.
+- **A plan shows what will happen.** It lists each step once, newest first for an undo and oldest first for a redo, and the last is the one that was asked for. A step's age is from when it began, so continuing doesn't move it. Each has the label that it was recorded with, even after a split or a `forget`, and names just its own documents. `latest`, `steps`, `next_redo` and `redo_steps` show a document's steps in the same way, and `is_shared` is true exactly when `split` would accept the step.
 - **Exact order.** Recording puts a step's changes right after what's done in each of its documents. An undo takes the last steps that are done, and returns exactly their changes, in reverse. A redo takes the first steps that are undone, and returns exactly their changes, in order. Neither names any other document, or alters a step.
 - **A change joins only the right step.** Continuing joins a step exactly when that's the document's next to undo, is local, has the same label, and there's nothing to redo there. The change goes after the step's others, so undo and redo hand it back with them. You get the step's id, none is used up, and nothing else changes. Otherwise continuing records. No call adds a change to a shared step, a step with another label, or a step in another document.
 - **A change is redone on top of what it was made on.** No call alters the changes that come before one in its document, and it's only redone once they're all done.
-- **Only what was approved.** An undo or a redo takes the plan's steps and no others. It runs exactly when the plan is the one that the same request would give now, has no closed document, and has no step that has lost one. If it's refused, nothing changes. No call alters a step's changes and leaves it looking the same in a plan, so a change that joins a step makes the plans that list it stale.
+- **Only what was approved.** An undo or a redo takes the plan's steps and no others. It runs exactly when the plan is the one that the same request would give now, has no closed document, and has no step that has lost one. If it's refused, nothing changes. A change that joins a step makes the plans that list it stale, so none slips into a plan that was approved.
 - **A refusal gives the right reason.** It's the first of `:stale`, `:must_split` and `:closed` that applies, and lists all the plan's steps or documents that it applies to, once each, and no others. `:must_split` lists them in the plan's order. `undo` fails with the reason that `refusal` gives, and `redo` with the one that `redo_refusal` gives.
-- **Unrelated work doesn't make either kind of plan stale.** The same request gives the very same plan, down to the order of each step's documents and of a split step's pieces. That holds after recording, continuing, undoing, redoing or forgetting in documents that the plan's steps don't touch, splitting an action that isn't in the plan, and closing or reopening anything.
+- **Unrelated work doesn't make either kind of plan stale.** The same request gives the very same plan, down to the order of each step's documents and of a split step's pieces. Work is unrelated if it records, continues or forgets only in documents that the plan doesn't touch, splits an action that isn't in the plan, or closes or reopens anything. An undo or a redo is unrelated if its own plan shares no document with this one. It isn't enough that it was asked for in another document, since a shared step may lead back here.
 - **No change is lost, or undone or redone twice in a row.** It leaves the history only when its document is forgotten, or when it's undone and that document is recorded or continued in. A shared step then loses just that document. Only an undo or a redo changes whether a change is done.
 - No index is out of range, and the search for a plan always ends.
 
 ### Where the proofs stop
-- They're checked with Int for both documents and changes, and all but those in [laws.stet](laws.stet) with a pair of record types too. For your own types, your program's release proves again that no index is out of range, which adds about a minute to the first one.
+- They're checked with Int for both documents and changes, and all but those in [laws.stet](laws.stet) with a pair of record types too. They aren't proved for every type.
+- Your program's release proves again, for your own types, that no index is out of range. That adds about a minute to the first one. If the prover gives up, the release fails, so try one early. It's known to give up when documents are named by a `List<Text>`, though not by a record that holds one ([REVIEWS.md](REVIEWS.md)).
 - They're about calls that return. A call can still run out of memory, and recording panics after 2^63 actions, which is the only rule that's checked at run time.
 - They end where `undo` and `redo` hand the changes back. Showing the plan, and reverting or applying the changes, are up to your program.
-- The proofs in laws.stet are those on unrelated work, on what a change is redone on top of, that no change is lost or added to the wrong step, and that none slips into an approved plan. They cover the calls that it lists, which today are all that change a history.
+- laws.stet proves the rules about what no call may do: lose a change, alter what it was made on, add it to the wrong step, slip it into an approved plan, or make an unrelated plan stale. It covers the calls that it lists, which today are all that change a history.
 
 ## What's only tested
 - That the fixed order of a split step's pieces is the one in which the action first changed their documents. It's compared with a slow model on generated sessions, as are the rules above.
 - The words of a refusal, and the demo.
 - That a program which gives either plan to the other's call doesn't compile.
-- That a program which imports the package can be released. [slow/importing.sh](slow/importing.sh) releases the example above, and one that makes every call. It takes over a minute, so the gate doesn't run it. Run it after you change a claim or add a call.
+- That a program which imports the package can be released, and only for two choices of types. [slow/importing.sh](slow/importing.sh) releases the example above, and one that makes every call with record types. It takes over a minute, so the gate doesn't run it. Run it after you change a claim or add a call.
 - That the memory of a history, and of a plan, is in proportion to what was recorded.
 - The speed. [test/large.stet](test/large.stet) runs twelve shapes of history with 500,000 steps, documents or changes, or more. One is a run of 1,000,000 changes. It sets no time limit of its own, so it would catch quadratic time, but not a small slowdown.
