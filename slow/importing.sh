@@ -36,3 +36,14 @@ END
 
 readme_block stet > src/main.stet
 readme_block text | release_and_expect
+
+cat > src/main.stet <<'END'
+import me/crossundo { History }
+
+fn main() {
+  var history = History<List<Text>, Text>.new()
+  history.record("Type", ["src", "a.py"], "x")
+  Console.print("{history.steps(["src", "a.py"]).size}")
+}
+END
+echo 1 | release_and_expect
