@@ -1,0 +1,14 @@
+// `stet prove` proves the package's claims for the types that this program uses, as well as for
+// Int.
+import ./every_call { check }
+
+data File { folder: Text, number: u32 }
+
+// A change that can't be copied or compared, and that holds others.
+unique type Edit { number: Int, opacity: F64 = 0.5, parts: List<Edit> = [] }
+
+fn main() {
+  sketch = File { folder: "drafts", number: 1 }
+  poster = File { folder: "drafts", number: 2 }
+  check(sketch, poster, number => Edit { number, parts: [Edit { number }] }, made => made.number)
+}
