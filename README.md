@@ -100,7 +100,7 @@ The typing is in the rename's way, so it's undone first, and the paste is left a
 
 ### Where the proofs stop
 - They're checked with Int for both documents and changes, and all but those in [laws.stet](laws.stet) with a pair of record types too. They aren't proved for every type.
-- Your program's release proves again, for your own types, that no index is out of range. That adds about a minute to the first one. If the prover gives up, the release fails, so try one early. It's known to give up when documents are named by a `List<Text>`, though not by a record that holds one ([REVIEWS.md](REVIEWS.md)).
+- Your program's release proves none of them again, so it doesn't depend on the prover, whatever your types are. Each index is still tested as the program runs, which is why `stet add` reports guards that could panic. If you write a claim of your own that relies on the package's, your release proves those for your types, and fails if the prover gives up, so try it early.
 - They're about calls that return. A call can still run out of memory, and recording panics after 2^63 actions, which is the only rule that's checked at run time.
 - They end where `undo` and `redo` hand the changes back. Showing the plan, and reverting or applying the changes, are up to your program.
 - laws.stet proves the rules about what no call may do: lose a change, alter what it was made on, add it to the wrong step, slip it into an approved plan, or make an unrelated plan stale. It covers the calls that it lists, which today are all that change a history.
@@ -109,6 +109,8 @@ The typing is in the rename's way, so it's undone first, and the paste is left a
 - That the fixed order of a split step's pieces is the one in which the action first changed their documents. It's compared with a slow model on generated sessions, as are the rules above.
 - The words of a refusal, and the demo.
 - That a program which gives either plan to the other's call doesn't compile.
-- That a program which imports the package can be released, and only for two choices of types. [slow/importing.sh](slow/importing.sh) releases the example above, and one that makes every call with record types. It takes over a minute, so the gate doesn't run it. Run it after you change a claim or add a call.
+- That a program which imports the package can be released. [test/importing.sh](test/importing.sh) releases the example above, and programs that make every call, and checks their answers.
+  - Their documents are named by `Text`, `Text?`, `Int`, a `distinct u64`, `List<Text>`, `List<u8>`, `[u8; 16]`, a tuple, a variant and two records.
+  - Their changes are `Text`, `Frozen<Text>`, `Int`, `Int?`, `List<Text>`, `List<u8>`, `Map<Text, F64>`, a tuple, a recursive variant and two `unique` records.
 - That the memory of a history, and of a plan, is in proportion to what was recorded.
 - The speed. [test/large.stet](test/large.stet) runs twelve shapes of history with 500,000 steps, documents or changes, or more. One is a run of 1,000,000 changes. It sets no time limit of its own, so it would catch quadratic time, but not a small slowdown.

@@ -7,9 +7,6 @@ pub module
 
 part planning, moving, removing, rules, laws, proofs/dropping, proofs/plans, proofs/unrelated
 
-// A panic partway through an undo or a redo would leave a shared step half done.
-must only panic explicitly
-
 // Identifies one thing that the user did. Later actions have greater ids, and none is reused.
 pub type ActionId = distinct Int
 

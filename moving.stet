@@ -11,7 +11,7 @@ fn History.carry_out(
 ) -> Changes<Doc, Change> {
   proved require @has_next(direction, document)
 
-  // As a `proved require`, this would have to be proved by an importer's release, which can't.
+  // As a `proved require`, this would come from `refusal`'s claims, which no guard can rely on.
   spec is_approved = old (@is_plan_for(direction, document, steps) and @is_unblocked(steps))
 
   claim identical(self, History { ..old self, cursors: @cursors })

@@ -2,9 +2,8 @@
 
 part of crossundo
 
-// A document's entries, done or undone. Claims use this and not `entries`, because an importer's
-// release won't assume that ordinary code in a claim returns, and would then refuse the guards that
-// rely on it.
+// A document's entries, done or undone. Claims use this and not `entries`, because a guard's proof
+// can't rely on a claim that assumes that ordinary code returns.
 spec fn History.stack(self, document: Doc) -> [Entry<Change>] { list_at(@stacks, document) }
 
 // How many of a document's entries are done. The rest are undone.

@@ -2,6 +2,9 @@
 // Int.
 import ./every_call { check }
 
+// This covers the package too, as the line in proved.stet does for Int.
+must only panic explicitly
+
 data File { folder: Text, number: u32 }
 
 // A change that can't be copied or compared, and that holds others.

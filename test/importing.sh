@@ -1,6 +1,5 @@
 #!/bin/sh
 # Adds the package to a new project as README.md says to, and releases programs that use it.
-# It takes over a minute, so run it by hand, from the top of the project.
 set -eu
 
 package=$PWD
@@ -12,9 +11,9 @@ readme_block() {
   sed -n "/^\`\`\`$1\$/,/^\`\`\`\$/p" "$package/README.md" | sed '1d;$d'
 }
 
-# Copies a file of test/importing into the new project.
+# Copies a file of importer/ into the new project.
 bring() {
-  sed 's|^import crossundo|import me/crossundo|' "$package/test/importing/$1" > "src/$1"
+  sed 's|^import crossundo|import me/crossundo|' "$package/importer/$1" > "src/$1"
 }
 
 # Releases src/main.stet, and compares what it prints with standard input.
