@@ -96,3 +96,18 @@ fn main() {
 }
 END
 echo "all right" | release_and_expect
+
+cat > src/main.stet <<'END'
+import me/crossundo { History }
+
+unique type Backup { slot: Int } cleanup free(slot)
+
+fn free(slot: Int) { Console.print("free {slot}") }
+
+fn main() {
+  var history = History<Text, Backup>.new()
+  history.record("Blur", "a.png", Backup { slot: 1 })
+  Console.print("recorded")
+}
+END
+printf 'recorded\nfree 1\n' | release_and_expect
