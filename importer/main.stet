@@ -7,8 +7,11 @@ must only panic explicitly
 
 data File { folder: Text, number: u32 }
 
-// A change that can't be copied or compared, and that holds others.
-unique type Edit { number: Int, opacity: F64 = 0.5, parts: List<Edit> = [] }
+// A change that allows as little as any can. It can't be copied, compared or frozen, and it holds
+// others.
+unique type Edit { number: Int, opacity: F64 = 0.5, parts: List<Edit> = [] } cleanup free(number)
+
+fn free(number: Int) { Log.line("free {number}") }
 
 fn main() {
   sketch = File { folder: "drafts", number: 1 }

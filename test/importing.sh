@@ -57,6 +57,7 @@ release_and_expect < /dev/null
 # The types that README.md says were checked. They're here and not in a file of their own, which
 # `stet prove` would take most of a minute over for each pair.
 cat > src/main.stet <<'END'
+import io
 import ./every_call { check }
 
 type Id = distinct u64
@@ -65,6 +66,17 @@ data File { project: Text, parts: List<Text> }
 
 type Command = insert(Int, Text) | group(List<Command>)
 unique type Snapshot { number: Int }
+unique type Backup { slot: Int } cleanup free(slot)
+type Saved { file: io.File }
+
+fn free(slot: Int) { Log.line("free {slot}") }
+
+fn save(number: Int) -> Saved {
+  io.save("saved/{number}", "{number}", durable: false)
+  Saved { file: io.open("saved/{number}") }
+}
+
+fn read_back(saved: Saved) -> Int { number_in(saved.file.read_all().utf8_lossy()) }
 
 fn number_in(text: Str) -> Int { text.to_int() else panic("a change is a number") }
 
@@ -92,9 +104,13 @@ fn main() {
     command => if command is :group([:insert(n, _)]) { n } else { 0 },
   )
 
+  check<Text, Backup>("a.png", "b.png", n => Backup { slot: n }, backup => backup.slot)
+  check<List<Text>, Saved>(["a.png"], ["b.png"], save, read_back)
   Console.print("all right")
 }
 END
+mkdir saved
+stet needs --fix
 echo "all right" | release_and_expect
 
 cat > src/main.stet <<'END'
