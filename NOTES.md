@@ -15,6 +15,7 @@ None.
 9. A change is only ever redone on top of exactly the changes that its document had when I first made it.
 10. A change never joins a shared step, a step with another label, or a step in another document.
 11. Undoing a step hands back every change that joined it, once each, newest first. Redoing it hands back the same ones, oldest first.
+12. A change is never cleaned up while it can still be undone or redone, or while I'm reading it. It's cleaned up exactly once when it leaves the history, or the history is dropped.
 
 ## Other rules
 - An action that changed nothing records no step and drops none, and one whose changes are all in one document is local.

@@ -1,7 +1,7 @@
 # crossundo
 Separate undo histories for many documents, joined by shared steps.
 
-Renaming something across five files is one action, yet each file has its own undo history. You record each step with the documents that it touched. Asked to undo in one document, the package finds the later steps elsewhere that stand in the way, and returns a plan for your user to approve. It then hands back the changes for you to revert. What was undone can be redone in the same way. It never touches a document itself.
+Renaming something across five files is one action, yet each file has its own undo history. You record each step with the documents that it touched. Asked to undo in one document, the package finds the later steps elsewhere that stand in the way, and returns a plan for your user to approve. It then lends you the changes to revert. What was undone can be redone in the same way. It never touches a document itself.
 
 ## Using it
 Add it to a Stet project with `stet add PATH/TO/THIS/FOLDER me/crossundo`.
@@ -20,25 +20,19 @@ fn main() {
   for step in plan.steps { Console.print("{step.label} in {step.documents.join(", ")}") }
 
   // Once the user has approved:
-  undone = history.undo(plan) catch refusal {
-    Console.print("Nothing was undone: {refusal}")
-    return
-  }
-
-  for document, changes in undone {
-    for change in changes { Console.print("{document}: revert {change}") }
-  }
+  history.undo(plan, undone => {
+    for document, changes in undone {
+      for change in changes { Console.print("{document}: revert {change}") }
+    }
+  }) catch refusal { Console.print("Nothing was undone: {refusal}") }
 
   // A redo is planned and approved in the same way.
   again = history.plan_redo("a.py") else return
-  redone = history.redo(again) catch refusal {
-    Console.print("Nothing was redone: {refusal}")
-    return
-  }
-
-  for document, changes in redone {
-    for change in changes { Console.print("{document}: apply {change}") }
-  }
+  history.redo(again, redone => {
+    for document, changes in redone {
+      for change in changes { Console.print("{document}: apply {change}") }
+    }
+  }) catch refusal { Console.print("Nothing was redone: {refusal}") }
 }
 ```
 ```text
@@ -60,11 +54,11 @@ The typing is in the rename's way, so it's undone first, and the paste is left a
 | `latest(document)`, `steps(document)` | Returns a document's next step to undo, or all of them, newest first. |
 | `plan_undo(document)` | Returns the steps to undo, newest first. The last is the one that was asked for. |
 | `refusal(plan)` | Says why `undo` would refuse the plan now, so that you can offer a way out before you ask. |
-| `undo(plan)` | Marks the plan's steps as undone, and returns each document's changes, newest first. |
+| `undo(plan, revert)` | Marks the plan's steps as undone, and calls `revert` once with each document's changes, newest first. It returns what `revert` does. |
 | `next_redo(document)`, `redo_steps(document)` | Returns a document's next step to redo, or all of them, next first. |
 | `plan_redo(document)` | Returns the steps to redo, oldest first. The last is the one that was asked for. |
 | `redo_refusal(plan)` | Says why `redo` would refuse the plan now. |
-| `redo(plan)` | Marks the plan's steps as done again, and returns each document's changes, oldest first. |
+| `redo(plan, apply)` | Marks the plan's steps as done again, and calls `apply` once with each document's changes, oldest first. It returns what `apply` does. |
 | `split(action)` | Turns a shared step, done or undone, into a local one in each of its documents. It fails if there's no such shared step. |
 | `close(document)`, `reopen(document)`, `is_closed(document)` | A closed document keeps its history, but nothing is undone or redone in it. |
 | `forget(document)` | Drops a document's history, done and undone, for when it's gone for good or has changed behind your back. |
@@ -75,12 +69,13 @@ The typing is in the rename's way, so it's undone first, and the paste is left a
 | `:must_split(actions)` | Those steps have lost a document, which their `forgotten` lists. It was forgotten, or it was recorded in while the step was undone. Split them, and plan again. |
 | `:closed(documents)` | Reopen them, and the same plan will run. Or split the steps that lead to them, and plan again, though that can't get past the plan's own document. |
 
-- `undo` and `redo` mark the steps as they hand their changes back, so revert or apply them all. If a document might be unwritable, keep it closed until it's ready.
+- `undo` and `redo` mark the steps before they call your function, so revert or apply all the changes. If it fails, the failure is passed on to you, and the steps stay marked. If a document might be unwritable, keep it closed until it's ready. Your function isn't called for a plan that's refused.
 - To make a run of typing one step, give each keystroke to `continue_step`. To start a new run, as after a pause, give its first keystroke to `record`. A step's `joined` counts the changes that have joined it.
 - Name documents by something that survives a move or a new file name, or their histories won't follow them.
 - Use a plan or an action's id only with the history that it came from. Another history would take it for one of its own that looks the same.
 - A step's `label` is a `Frozen<Text>`, so that it's never copied. Print it as it is, and compare it as `step.label.value`.
-- A change comes back as a `Frozen`, since the history keeps it too. Read its fields as they are, or all of it as `change.value`. It needn't be something that can be copied or compared.
+- The history owns each change, and lends it to your function, which can't use that history meanwhile. Copy out whatever you need afterwards. A change needn't be something that can be copied or compared, and may have a `cleanup` or hold an open file. Copying a history copies its changes.
+- A change is cleaned up once, when it leaves the history: its document is forgotten, new work drops it while it's undone, or the history is dropped. Changes that leave together go in no promised order.
 - An undo takes a `Plan` and a redo takes a `RedoPlan`, so a program that mixes them up doesn't compile.
 - A history is kept only in memory, and old steps are never dropped to make room.
 - Planning, undoing and redoing take time that depends on the size of the plan, and not of the history. Recording also pays for what it drops. Continuing is no slower for a step that's already long. Recording, undoing and redoing a chain of 500,000 shared steps takes about three seconds. Each step that you're given has its own list of all its documents, so call `latest` for the document on screen, and not for every one.
@@ -89,7 +84,7 @@ The typing is in the rename's way, so it's undone first, and the paste is left a
 - **All or none.** Each shared step is always done in all the documents that it still has, or undone in them all. One that has lost a document can't be undone or redone until it's split. A step stays shared until it's split or has lost all its documents.
 - **Only what's forced.** A plan lists the step that you asked for, and another step exactly when leaving it out would half undo or half redo a shared step, or take a document's steps out of order.
 - **A plan shows what will happen.** It lists each step once, newest first for an undo and oldest first for a redo, and the last is the one that was asked for. A step's age is from when it began, so continuing doesn't move it. Each has the label that it was recorded with, even after a split or a `forget`, and names just its own documents. `latest`, `steps`, `next_redo` and `redo_steps` show a document's steps in the same way, and `is_shared` is true exactly when `split` would accept the step.
-- **Exact order.** Recording puts a step's changes right after what's done in each of its documents. An undo takes the last steps that are done, and returns exactly their changes, in reverse. A redo takes the first steps that are undone, and returns exactly their changes, in order. Neither names any other document, or alters a step.
+- **Exact order.** Recording puts a step's changes right after what's done in each of its documents. An undo takes the last steps that are done, and hands back exactly their changes, in reverse. A redo takes the first steps that are undone, and hands back exactly their changes, in order. Neither names any other document, or alters a step.
 - **A change joins only the right step.** Continuing joins a step exactly when that's the document's next to undo, is local, has the same label, and there's nothing to redo there. The change goes after the step's others, so undo and redo hand it back with them. You get the step's id, none is used up, and nothing else changes. Otherwise continuing records. No call adds a change to a shared step, a step with another label, or a step in another document.
 - **A change is redone on top of what it was made on.** No call alters the changes that come before one in its document, and it's only redone once they're all done.
 - **Only what was approved.** An undo or a redo takes the plan's steps and no others. It runs exactly when the plan is the one that the same request would give now, has no closed document, and has no step that has lost one. If it's refused, nothing changes. A change that joins a step makes the plans that list it stale, so none slips into a plan that was approved.
@@ -111,6 +106,6 @@ The typing is in the rename's way, so it's undone first, and the paste is left a
 - That a program which gives either plan to the other's call doesn't compile.
 - That a program which imports the package can be released. [test/importing.sh](test/importing.sh) releases the example above, and programs that make every call, and checks their answers.
   - Their documents are named by `Text`, `Text?`, `Int`, a `distinct u64`, `List<Text>`, `List<u8>`, `[u8; 16]`, a tuple, a variant and two records.
-  - Their changes are `Text`, `Frozen<Text>`, `Int`, `Int?`, `List<Text>`, `List<u8>`, `Map<Text, F64>`, a tuple, a recursive variant and two `unique` records.
+  - Their changes are `Text`, `Frozen<Text>`, `Int`, `Int?`, `List<Text>`, `List<u8>`, `Map<Text, F64>`, a tuple, a recursive variant, a `unique` record, two with a `cleanup`, and a record that holds an open `io.File`.
 - That the memory of a history, and of a plan, is in proportion to what was recorded.
 - The speed. [test/large.stet](test/large.stet) runs twelve shapes of history with 500,000 steps, documents or changes, or more. One is a run of 1,000,000 changes. It sets no time limit of its own, so it would catch quadratic time, but not a small slowdown.

@@ -1,7 +1,8 @@
 // Separate undo histories for many documents, joined by the steps that they share.
 //
 // A Doc is whatever names a document in your program, and a Change is whatever you need to revert
-// one edit and to apply it again. The package only stores changes and hands them back.
+// one edit and to apply it again. The package only stores changes and lends them back, so a change
+// is dropped just when it leaves the history.
 
 pub module
 
@@ -31,8 +32,9 @@ pub data Plan<Doc: Key + Copy + Owned> { document: Doc, steps: List<Step<Doc>> }
 // one that was asked for. It's a type of its own so that neither plan can be run as the other.
 pub data RedoPlan<Doc: Key + Copy + Owned> { document: Doc, steps: List<Step<Doc>> }
 
-// The changes that a plan hands back, for each document that it touches.
-pub type Changes<Doc: Key + Copy + Owned, Change: Owned> = Map<Doc, List<Frozen<Change>>>
+// The changes that a plan hands back, for each document that it touches. They're borrowed from the
+// history, which keeps them for the next undo or redo.
+pub type Changes<Doc: Key + Copy + Owned, Change: Owned> = Map<Doc, List<read Change>>
 
 // Why a plan can't be carried out.
 pub type Refusal<Doc: Key + Copy + Owned> =
@@ -60,13 +62,12 @@ NotShared is Shown {
 
 // What one step did to one document. The changes are in the order that they were made. `piece`
 // numbers an action's entries, in the order that it first changed their documents. They all share
-// one label, since there may be thousands of them. A change is frozen so that it can be both kept
-// and handed back, even if it can't be copied.
+// one label, since there may be thousands of them.
 type Entry<Change: Owned> {
   action: ActionId,
   piece: Size,
   label: Frozen<Text>,
-  changes: List<Frozen<Change>>,
+  changes: List<Change>,
   joined: Size = 0,  // How many of the changes were added by `continue_step`.
 } where joined <= changes.size
 
@@ -115,7 +116,7 @@ pub fn History.record(
   if @cursors.get(document) is some(kept) { @truncate(document, kept) }
   action = @next_action
   @next_action = id_after(action)
-  entry = Entry { action, piece: 0, label: Frozen.of(copy label), changes: [Frozen.of(change)] }
+  entry = Entry { action, piece: 0, label: Frozen.of(copy label), changes: [change] }
   @stacks.get_or_insert(document, []).push(entry)
   action
 }
@@ -150,7 +151,7 @@ pub fn History.continue_step(
   if not @can_join(label, document) { return @record(label, document, change) }
   edit stack = @stacks[document]
   edit entry = stack[stack.size - 1]
-  entry.changes.push(Frozen.of(change))
+  entry.changes.push(change)
   entry.joined += 1
   entry.action
 }
@@ -229,11 +230,11 @@ pub fn History.record_shared(
 
     edit stack = @stacks.get_or_insert(document, [])
     if positions.get(document) is some(position) {
-      stack[position].changes.push(Frozen.of(change))
+      stack[position].changes.push(change)
     } else {
       piece = positions.size
       positions[document] = stack.size
-      stack.push(Entry { action, piece, label: shared_label, changes: [Frozen.of(change)] })
+      stack.push(Entry { action, piece, label: shared_label, changes: [change] })
     }
   }
 
@@ -401,34 +402,48 @@ fn History.closed_in(self, steps: [Step<Doc>]) -> List<Doc> {
   closed.keys()
 }
 
-// Marks an approved plan's steps as undone, and returns their changes for you to revert.
-// Each document's changes are newest first. If the plan is refused, nothing changes.
-pub fn History.undo(edit self, plan: Plan<Doc>) -> Changes<Doc, Change> fails Refusal<Doc> {
+// Marks an approved plan's steps as undone, and then calls `revert` once with their changes, and
+// returns what it does. Each document's changes are newest first. If `revert` fails, the steps stay
+// undone. If the plan is refused, nothing changes, and `revert` isn't called.
+pub fn History.undo<Doc: Key + Copy + Owned, Change: Owned, Answer: Owned, E>(
+  edit self,
+  plan: Plan<Doc>,
+  revert: fn(Changes<Doc, Change>) -> Answer fails E,
+) -> Answer fails Refusal<Doc> | E {
   spec before = old self
+  spec refused = before.refusal(plan)
 
-  claim fails == (before.refusal(plan) is not none)
-  claim if fails reason { before.refusal(plan) == reason }
-  claim if fails { identical(self, before) }
+  claim (fails Refusal(_)) == (refused is not none)
+  claim if fails Refusal(reason) { refused == reason }
+  claim if refused is not none { identical(self, before) and hand_over never called }
   claim identical(self, History { ..before, cursors: @cursors })
-  claim if succeeds { before.carries_out(self, :undo, plan.steps, result) }
+  claim if refused is none { before.carries_out(self, :undo, plan.steps) }
+  claim if refused is none { before.hands_over(self) }
 
   if @refusal(plan) is some(refusal) { fail refusal }
-  @carry_out(:undo, plan.document, plan.steps)
+  @carry_out(:undo, plan.document, plan.steps, revert)
 }
 
-// Marks an approved plan's steps as done again, and returns their changes for you to apply. Each
-// document's changes are oldest first. If the plan is refused, nothing changes.
-pub fn History.redo(edit self, plan: RedoPlan<Doc>) -> Changes<Doc, Change> fails Refusal<Doc> {
+// Marks an approved plan's steps as done again, and then calls `apply` once with their changes, and
+// returns what it does. Each document's changes are oldest first. If `apply` fails, the steps stay
+// done. If the plan is refused, nothing changes, and `apply` isn't called.
+pub fn History.redo<Doc: Key + Copy + Owned, Change: Owned, Answer: Owned, E>(
+  edit self,
+  plan: RedoPlan<Doc>,
+  apply: fn(Changes<Doc, Change>) -> Answer fails E,
+) -> Answer fails Refusal<Doc> | E {
   spec before = old self
+  spec refused = before.redo_refusal(plan)
 
-  claim fails == (before.redo_refusal(plan) is not none)
-  claim if fails reason { before.redo_refusal(plan) == reason }
-  claim if fails { identical(self, before) }
+  claim (fails Refusal(_)) == (refused is not none)
+  claim if fails Refusal(reason) { refused == reason }
+  claim if refused is not none { identical(self, before) and hand_over never called }
   claim identical(self, History { ..before, cursors: @cursors })
-  claim if succeeds { before.carries_out(self, :redo, plan.steps, result) }
+  claim if refused is none { before.carries_out(self, :redo, plan.steps) }
+  claim if refused is none { before.hands_over(self) }
 
   if @redo_refusal(plan) is some(refusal) { fail refusal }
-  @carry_out(:redo, plan.document, plan.steps)
+  @carry_out(:redo, plan.document, plan.steps, apply)
 }
 
 // Turns a shared step into one local step in each of its documents, for good. Each keeps the step's
@@ -491,7 +506,7 @@ pub fn History.forget(edit self, document: Doc) {
 
   @closed.swap_remove(document)
   @truncate(document, 0)
-  @stacks.swap_remove(document)
+  _ = @stacks.swap_remove(document)
 }
 
 fn id_after(action: ActionId) -> ActionId {

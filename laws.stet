@@ -226,8 +226,8 @@ fn perform(edit history: History<Int, Int>, work: Work) {
     :record(label, document, change) => history.record(label, document, change)
     :record_shared(label, changes) => history.record_shared(label, changes)
     :continue_step(label, document, change) => history.continue_step(label, document, change)
-    :undo(other) => _ = history.undo(other) catch _ { return }
-    :redo(other) => _ = history.redo(other) catch _ { return }
+    :undo(other) => history.undo(other, _ => {}) catch _ {}
+    :redo(other) => history.redo(other, _ => {}) catch _ {}
     :split(action) => history.split(action) catch _ {}
     :close(document) => history.close(document)
     :reopen(document) => history.reopen(document)

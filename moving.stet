@@ -3,60 +3,90 @@
 part of crossundo
 
 // The steps are the ones that were approved, which only the claims need.
-fn History.carry_out(
+fn History.carry_out<Doc: Key + Copy + Owned, Change: Owned, Answer: Owned, E>(
   edit self,
   direction: Direction,
   document: Doc,
   steps: [Step<Doc>],
-) -> Changes<Doc, Change> {
+  receive: fn(Changes<Doc, Change>) -> Answer fails E,
+) -> Answer fails E {
   proved require @has_next(direction, document)
 
   // As a `proved require`, this would come from `refusal`'s claims, which no guard can rely on.
   spec is_approved = old (@is_plan_for(direction, document, steps) and @is_unblocked(steps))
 
   claim identical(self, History { ..old self, cursors: @cursors })
-  claim if is_approved { (old self).carries_out(self, direction, steps, result) }
+  claim if is_approved { (old self).carries_out(self, direction, steps) }
+  claim (old self).hands_over(self)
 
   cut = @cut_for(direction, document)
   proof if is_approved { cut_is_approved(self, direction, document, steps, cut) }
-  changes = @changes_for(direction, cut)
+  starts = @cursors_in(cut)
+
+  // The cursors move first, so that a caller who fails halfway isn't given the same changes again.
   @move_to(direction, cut)
-  changes
+  hand_over(@changes_since(starts), receive)
 }
 
-// Returns the changes that a cut moves in each document, in the order to revert or apply them.
-fn History.changes_for(self, direction: Direction, cut: Map<Doc, Size>) -> Changes<Doc, Change> {
-  proved require @is_inside(direction, cut)
+// A claim can't name the calls of a function that's passed in, so it names this one's.
+fn hand_over<Doc: Key + Copy + Owned, Change: Owned, Answer: Owned, E>(
+  changes: Changes<Doc, Change>,
+  receive: fn(Changes<Doc, Change>) -> Answer fails E,
+) -> Answer fails E {
+  receive(changes)
+}
+
+// Returns where the cursor is in each of a cut's documents.
+fn History.cursors_in(self, cut: Map<Doc, Size>) -> Map<Doc, Size> {
   claim every document: Doc { result.has(document) == cut.has(document) }
-  claim every document, kept in cut {
-    identical(list_at(result, document), @changes_to(document, kept))
+  claim every document, at in result { at == @cursor(document) }
+
+  var cursors = Map<Doc, Size>()
+  cursors.reserve(cut.size)
+  for document, _ in cut { cursors[document] = @done_count(document) }
+  cursors
+}
+
+// Returns the changes that each of these documents' cursors has passed since it was at this
+// position, in the order to revert or apply them.
+fn History.changes_since(self, starts: Map<Doc, Size>) -> Changes<Doc, Change> {
+  from self
+  proved require every document, start in starts { start <= @stack(document).size }
+  claim every document: Doc { result.has(document) == starts.has(document) }
+  claim every document, start in starts {
+    result.get(document) is some(passed)
+      and identical(passed[..], changes_between(@stack(document), start, @cursor(document)))
   }
 
   var changes = Changes<Doc, Change>()
-  changes.reserve(cut.size)
-  for document, kept in cut {
+  changes.reserve(starts.size)
+  for document, start in starts {
     invariant every other: Doc {
-      changes.has(other) == (cut.has(other) and not _rest.has(other))
+      changes.has(other) == (starts.has(other) and not _rest.has(other))
     }
 
-    invariant every other, other_kept in cut {
-      _rest.has(other) or identical(list_at(changes, other), @changes_to(other, other_kept))
+    invariant every other, passed in changes {
+      starts.get(other) is some(other_start)
+        and identical(passed[..], changes_between(@stack(other), other_start, @cursor(other)))
     }
 
     cursor = @done_count(document)
-    var passed = oldest_first(@entries(document)[min(kept, cursor)..max(kept, cursor)])
-    if direction is :undo { passed.reverse() }
+    var passed = oldest_first(@entries(document)[min(start, cursor)..max(start, cursor)])
+    if cursor < start { passed.reverse() }
     changes[document] = passed
   }
 
   changes
 }
 
-fn oldest_first<Change: Owned>(entries: [Entry<Change>]) -> List<Frozen<Change>> {
-  claim identical(result, changes_in(entries))
+fn oldest_first<Change: Owned>(entries: [Entry<Change>]) -> List<read Change> {
+  claim identical(result[..], changes_in(entries))
 
-  var changes = List<Frozen<Change>>()
-  for entry in entries { changes.extend(entry.changes) }
+  var changes = List<read Change>()
+  for entry in entries {
+    for change in entry.changes { changes.push(change) }
+  }
+
   changes
 }
 

@@ -310,13 +310,12 @@ spec fn touches<Doc: Key + Copy + Owned>(steps: [Step<Doc>], document: Doc) -> B
   any step in steps { step.documents.has(document) }
 }
 
-// What holds once a plan has run, and has handed back these changes.
+// What holds once a plan has run.
 spec fn History.carries_out(
   self,
   after: History<Doc, Change>,
   direction: Direction,
   steps: [Step<Doc>],
-  changes: Changes<Doc, Change>,
 ) -> Bool {
   // The entries that a cursor passes are exactly those of the approved steps.
   (every document, stack in @stacks {
@@ -324,15 +323,13 @@ spec fn History.carries_out(
       ((at < @cursor(document)) != (at < after.cursor(document))) == @lists(steps, document, at)
     }
   })
-    // No other document changes or is named, since a caller may open or save each one that is.
+    // No other document changes, and each cursor goes the way that was asked for.
     and (every document: Doc {
-      changes.has(document) == (after.cursor(document) != @cursor(document))
-    })
-    and (every document, _ in changes { touches(steps, document) and not @closed.has(document) })
-    // Each cursor goes the way that was asked for, and the changes are just those that it passed.
-    and (every document, passed in changes {
-      (after.cursor(document) < @cursor(document)) == (direction is :undo)
-        and identical(passed[..], @changes_to(document, after.cursor(document)))
+      if after.cursor(document) != @cursor(document) {
+        touches(steps, document)
+          and not @closed.has(document)
+          and (after.cursor(document) < @cursor(document)) == (direction is :undo)
+      }
     })
     // A step that has lost a document stays as it is.
     and every _, link in @links {
@@ -342,14 +339,42 @@ spec fn History.carries_out(
     }
 }
 
-// The changes that a document's cursor passes on its way to this position, in that order.
-spec fn History.changes_to(self, document: Doc, kept: Int) -> [Frozen<Change>] {
-  if not 0 <= kept <= @stack(document).size { return [] }
-  if kept >= @cursor(document) { return changes_in(@stack(document)[@cursor(document)..kept]) }
-  changes_in(@stack(document)[kept..@cursor(document)]).reversed()
+// The caller's function was called once, with the changes that the cursors passed.
+spec fn History.hands_over(self, after: History<Doc, Change>) -> Bool {
+  hand_over.calls.size == 1
+    and (every hand_over<Doc, Change>(changes, _) returned _ { @are_passed(after, changes) })
+    and every hand_over<Doc, Change>(changes, _) failed { @are_passed(after, changes) }
 }
 
-spec fn changes_in<Change: Owned>(entries: [Entry<Change>]) -> [Frozen<Change>] {
+// The changes are just those that each cursor passed. No other document is named, since a caller
+// may open or save each one that is.
+spec fn History.are_passed(
+  self,
+  after: History<Doc, Change>,
+  changes: Changes<Doc, Change>,
+) -> Bool {
+  (every document: Doc {
+    changes.has(document) == (after.cursor(document) != @cursor(document))
+  })
+    and every document, passed in changes {
+      identical(
+        passed[..],
+        changes_between(@stack(document), @cursor(document), after.cursor(document)),
+      )
+    }
+}
+
+// The changes that a cursor passes on its way from one position to the other, in that order.
+spec fn changes_between<Change: Owned>(stack: [Entry<Change>], start: Int, end: Int) -> [Change] {
+  if not (0 <= start <= stack.size and 0 <= end <= stack.size) { return [] }
+  if start <= end {
+    changes_in(stack[start..end])
+  } else {
+    changes_in(stack[end..start]).reversed()
+  }
+}
+
+spec fn changes_in<Change: Owned>(entries: [Entry<Change>]) -> [Change] {
   entries.flat_map(entry => entry.changes)
 }
 
@@ -443,7 +468,7 @@ spec fn is_joined<Change: Owned>(was: Entry<Change>, now: Entry<Change>, change:
     and now.joined == was.joined + 1
     and now.changes.size == was.changes.size + 1
     and identical(now.changes[..was.changes.size], was.changes[..])
-    and identical(now.changes[was.changes.size].value, change)
+    and identical(now.changes[was.changes.size], change)
 }
 
 // Whether recording these changes drops the entry at this position.
@@ -484,7 +509,7 @@ spec fn is_recorded<Doc: Key + Copy + Owned, Change: Owned>(
     and after[before.size].action == action
     and after[before.size].label == label
     and after[before.size].changes.size == mine.size
-    and every at, made in mine { identical(after[before.size].changes[at].value, made.1) }
+    and every at, made in mine { identical(after[before.size].changes[at], made.1) }
 }
 
 // What's left of a link once it loses a document. It only goes if it had no other document.

@@ -40,9 +40,12 @@ fn Editor.undo(edit self, path: Str) {
   if not is_approved("Undo in {path} would revert:", plan.steps) { return }
 
   // The history may have changed while the user was deciding, so this can always be refused.
-  undone = @history.undo(plan) catch refusal { return explain(refusal) }
-  for changed, changes in undone {
-    for change in changes { @files[changed] = change.before }
+  @history.undo(plan, undone => {
+    for changed, changes in undone {
+      for change in changes { @files[changed] = change.before }
+    }
+  }) catch refusal {
+    explain(refusal)
   }
 }
 
@@ -50,9 +53,12 @@ fn Editor.redo(edit self, path: Str) {
   plan = @history.plan_redo(path) else return
   if not is_approved("Redo in {path} would bring back:", plan.steps) { return }
 
-  redone = @history.redo(plan) catch refusal { return explain(refusal) }
-  for changed, changes in redone {
-    for change in changes { @files[changed] = change.after }
+  @history.redo(plan, redone => {
+    for changed, changes in redone {
+      for change in changes { @files[changed] = change.after }
+    }
+  }) catch refusal {
+    explain(refusal)
   }
 }
 

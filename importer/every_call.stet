@@ -1,6 +1,6 @@
 // Makes every call that the package has, with whatever types it's given. A release or a proof only
 // covers the calls that its program makes, so a new pub function needs a call here.
-import crossundo { Changes, History }
+import crossundo { Changes, History, Refusal }
 
 const right_answers = """
   ids 1 1 2
@@ -66,8 +66,9 @@ fn undo_in<Doc: Key + Copy + Owned, Change: Owned, E>(
   number_of: fn(Change) -> Int fails E,
 ) -> Text fails E {
   plan = history.plan_undo(document) else return "nothing to undo"
-  undone = history.undo(plan) catch refusal { return "{refusal}" }
-  "undo {outline(undone, a, number_of)}"
+  history.undo(plan, undone => "undo {outline(undone, a, number_of)}") catch Refusal(_) {
+    "refused"
+  }
 }
 
 fn redo_in<Doc: Key + Copy + Owned, Change: Owned, E>(
@@ -77,8 +78,9 @@ fn redo_in<Doc: Key + Copy + Owned, Change: Owned, E>(
   number_of: fn(Change) -> Int fails E,
 ) -> Text fails E {
   plan = history.plan_redo(document) else return "nothing to redo"
-  redone = history.redo(plan) catch refusal { return "{refusal}" }
-  "redo {outline(redone, a, number_of)}"
+  history.redo(plan, redone => "redo {outline(redone, a, number_of)}") catch Refusal(_) {
+    "refused"
+  }
 }
 
 // Writes changes as "a: 2 1; b: 4".
@@ -89,7 +91,7 @@ fn outline<Doc: Key + Copy + Owned, Change: Owned, E>(
 ) -> Text fails E {
   var lines = List<Text>()
   for document, passed in changes {
-    numbers = passed.map(change => "{number_of(change.value)}")
+    numbers = passed.map(change => "{number_of(change)}")
     lines.push("{if document == a { "a" } else { "b" }}: {numbers.join(" ")}")
   }
 

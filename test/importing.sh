@@ -123,7 +123,10 @@ fn free(slot: Int) { Console.print("free {slot}") }
 fn main() {
   var history = History<Text, Backup>.new()
   history.record("Blur", "a.png", Backup { slot: 1 })
-  Console.print("recorded")
+  plan = history.plan_undo("a.png") else return
+  history.undo(plan, undone => {
+    for change in undone["a.png"] { Console.print("restore {change.slot}") }
+  })
 }
 END
-printf 'recorded\nfree 1\n' | release_and_expect
+printf 'restore 1\nfree 1\n' | release_and_expect

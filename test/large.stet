@@ -6,15 +6,17 @@ type Edits = History<Int, Int>
 
 const size = 500_000
 
-fn undo_in(edit history: Edits, document: Int) -> Changes<Int, Int> {
-  history.undo(history.plan_undo(document) else panic("{document} has nothing to undo"))
+fn undo_in(edit history: Edits, document: Int) -> Map<Int, List<Int>> {
+  history.undo(history.plan_undo(document) else panic("{document} has nothing to undo"), copied)
 }
 
-fn redo_in(edit history: Edits, document: Int) -> Changes<Int, Int> {
-  history.redo(history.plan_redo(document) else panic("{document} has nothing to redo"))
+fn redo_in(edit history: Edits, document: Int) -> Map<Int, List<Int>> {
+  history.redo(history.plan_redo(document) else panic("{document} has nothing to redo"), copied)
 }
 
-fn values(changes: [Frozen<Int>]) -> List<Int> { changes.map(change => change.value) }
+fn copied(changes: Changes<Int, Int>) -> Map<Int, List<Int>> {
+  Map.of_pairs(changes.map((document, passed) => (document, passed.map(change => Int(change)))))
+}
 
 fn change_all(count: Int) -> List<(Int, Int)> { List.filled_by(count, document => (document, 0)) }
 
@@ -26,7 +28,7 @@ fn old_steps() -> Bool {
   }
 
   for change in reverse 0..size {
-    if values(undo_in(edit history, 0)[0]) != [change] { return false }
+    if undo_in(edit history, 0)[0] != [change] { return false }
   }
 
   history.latest(0) is none and history.steps(1).size == size
@@ -40,7 +42,7 @@ fn many_pairs() -> Bool {
   }
 
   for pair in 0..size / 2 {
-    if values(undo_in(edit history, 2 * pair)[2 * pair + 1]) != [1] { return false }
+    if undo_in(edit history, 2 * pair)[2 * pair + 1] != [1] { return false }
   }
 
   history.latest(size - 1) is none
@@ -54,7 +56,7 @@ fn long_chain() -> Bool {
   }
 
   undone = undo_in(edit history, 0)
-  undone.size == size + 1 and values(undone[7]) == [7, 6] and history.latest(size) is none
+  undone.size == size + 1 and undone[7] == [7, 6] and history.latest(size) is none
 }
 
 fn wide_step() -> Bool {
@@ -62,7 +64,7 @@ fn wide_step() -> Bool {
   history.record_shared("rename", change_all(size))
   for document in 1..size { history.record("type", document, 1) }
   undone = undo_in(edit history, 0)
-  undone.size == size and values(undone[0]) == [0] and values(undone[size - 1]) == [1, 0]
+  undone.size == size and undone[0] == [0] and undone[size - 1] == [1, 0]
 }
 
 // All but one of the plan's steps have the same action.
@@ -71,7 +73,7 @@ fn many_pieces() -> Bool {
   history.record_shared("rename", change_all(size))
   history.split(history.record_shared("move", change_all(size)[1..]))
   plan = history.plan_undo(0) else return false
-  plan.steps.size == size and history.undo(plan).size == size
+  plan.steps.size == size and history.undo(plan, undone => undone.size) == size
 }
 
 fn wide_step_closed_and_forgotten() -> Bool {
@@ -96,12 +98,12 @@ fn long_chain_redone() -> Bool {
   _ = undo_in(edit history, 1)
   plan = history.plan_redo(size + 1) else return false
   if plan.steps.map(step => Int(step.action)) != List.filled_by(size, at => at + 1) { return false }
-  redone = history.redo(plan)
+  redone = history.redo(plan, copied)
   for document, steps in before {
     if history.steps(document) != steps or history.next_redo(document) is not none { return false }
   }
 
-  redone.size == size + 1 and values(redone[7]) == [6, 7]
+  redone.size == size + 1 and redone[7] == [6, 7]
 }
 
 // Each redo has many steps before and after it, which it shouldn't look at.
@@ -110,7 +112,7 @@ fn one_by_one() -> Bool {
   for change in 0..size { history.record_shared("move", [(0, change), (1, change)]) }
   for _ in 0..size { _ = undo_in(edit history, 0) }
   for change in 0..size {
-    if values(redo_in(edit history, 1)[0]) != [change] { return false }
+    if redo_in(edit history, 1)[0] != [change] { return false }
   }
 
   history.next_redo(0) is none
@@ -150,8 +152,7 @@ fn long_run() -> Bool {
 
   if history.steps(0).size != 1 { return false }
   typed = List.filled_by(2 * size, change => change)
-  values(undo_in(edit history, 0)[0]) == typed.reversed()
-    and values(redo_in(edit history, 0)[0]) == typed
+  undo_in(edit history, 0)[0] == typed.reversed() and redo_in(edit history, 0)[0] == typed
 }
 
 // An editor may plan again after each keystroke, which shouldn't pay for the length of the run.

@@ -15,7 +15,7 @@ fn main() {
   var history = History<Int, Int>.new()
   history.record("type", 1, 1)
   plan = history.$1(1) else return
-  _ = history.$2(plan)
+  history.$2(plan, _ => {})
 }
 END
   stet check "$work/main.stet" > "$work/printed" 2>&1

@@ -1,4 +1,4 @@
-import ./helpers { act, history_of, plan, planned, reverted, undo_in }
+import ./helpers { act, history_of, plan, planned, reverted, undo_in, unreached }
 
 test "a plan that reaches closed documents waits until they're all reopened" {
   var history = history_of("rename:ab move:bc type:c")
@@ -6,13 +6,13 @@ test "a plan that reaches closed documents waits until they're all reopened" {
   history.close("c")
   approved = plan(history, "a")
   before = history
-  expect history.undo(approved) fails :closed(["c", "b"])
+  expect history.undo(approved, unreached) fails :closed(["c", "b"])
   expect history == before
 
   history.reopen("c")
   expect history.refusal(approved) == :closed(["b"])
   history.reopen("b")
-  expect reverted(history.undo(approved)) == "a=rename b=move,rename c=type,move"
+  expect history.undo(approved, reverted) == "a=rename b=move,rename c=type,move"
 }
 
 test "closing a document after the plan was made still holds it back" {
@@ -20,7 +20,7 @@ test "closing a document after the plan was made still holds it back" {
   approved = plan(history, "a")
   document = each("a", "b")
   history.close(document)
-  expect history.undo(approved) fails :closed([document])
+  expect history.undo(approved, unreached) fails :closed([document])
 }
 
 test "a closed document that the plan doesn't reach is no obstacle" {

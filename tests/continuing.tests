@@ -1,5 +1,7 @@
 import crossundo { History }
-import ./helpers { Edits, make, outline, plan, planned, redo_in, redo_plan, reverted, undo_in }
+import ./helpers {
+  Edits, make, outline, plan, planned, redo_in, redo_plan, reverted, undo_in, unreached,
+}
 
 // Continues with a change that starts with its document's letter, and returns its step's id.
 fn carry_on(edit history: Edits, label: Str, change: Str) -> ignorable Int {
@@ -79,7 +81,7 @@ test "a plan to undo is stale once a change joins one of its steps" {
   approved = plan(history, each("a", "b"))
   carry_on(edit history, "Type", "b3")
   before = history
-  expect history.undo(approved) fails :stale
+  expect history.undo(approved, unreached) fails :stale
   expect history == before
   expect undo_in(edit history, "a") == "a=a1 b=b3,b2,b1"
 }
@@ -89,10 +91,10 @@ test "so is a plan to redo, though its step is next again" {
   carry_on(edit history, "Type", "a1")
   _ = undo_in(edit history, "a")
   approved = redo_plan(history, "a")
-  _ = history.redo(approved)
+  history.redo(approved, _ => {})
   carry_on(edit history, "Type", "a2")
   _ = undo_in(edit history, "a")
-  expect history.redo(approved) fails :stale
+  expect history.redo(approved, unreached) fails :stale
   expect redo_in(edit history, "a") == "a=a1,a2"
 }
 
@@ -101,7 +103,7 @@ test "a plan outlives a run in another document, even in a piece of the same act
   history.split(make(edit history, "Format", "a1 b1"))
   approved = plan(history, "a")
   expect carry_on(edit history, "Format", "b2") == 1
-  expect reverted(history.undo(approved)) == "a=a1"
+  expect history.undo(approved, reverted) == "a=a1"
 }
 
 unique type Stroke { width: F64 }
@@ -109,6 +111,6 @@ unique type Stroke { width: F64 }
 test "a change that joins needn't be something that can be copied or compared" {
   var history = History<Int, Stroke>.new()
   for width in [0.5, 1.5] { history.continue_step("Draw", 7, Stroke { width }) }
-  undone = history.undo(try history.plan_undo(7))
-  expect undone[7].map(stroke => stroke.width) == [1.5, 0.5]
+  widths = history.undo(try history.plan_undo(7), undone => undone[7].map(stroke => stroke.width))
+  expect widths == [1.5, 0.5]
 }

@@ -1,4 +1,4 @@
-import ./helpers { Edits, act, history_of, outline, plan, planned, undo_in }
+import ./helpers { Edits, act, history_of, outline, plan, planned, undo_in, unreached }
 
 test "a forgotten document is like a new one" {
   var history = history_of("type:a rename:ab")
@@ -13,7 +13,7 @@ test "a step that's shared with a forgotten document is refused until it's split
   history.forget("c")
   blocked = plan(history, "a")
   expect blocked.steps[0].documents == ["a", "b"] and blocked.steps[0].forgotten == ["c"]
-  expect history.undo(blocked) fails :must_split([rename])
+  expect history.undo(blocked, unreached) fails :must_split([rename])
 
   history.split(rename)
   expect undo_in(edit history, "a") == "a=rename"
@@ -44,7 +44,7 @@ test "a plan from before one of its documents was forgotten is stale" {
   var history = history_of("rename:ab")
   approved = plan(history, "a")
   history.forget(each("a", "b"))
-  expect history.undo(approved) fails :stale
+  expect history.undo(approved, unreached) fails :stale
 }
 
 test "a step keeps its label, however many of its documents are forgotten" {

@@ -46,16 +46,19 @@ pub fn redo_planned(history: Edits, document: Str) -> Text {
 // Writes what an undo or a redo handed back as "a=rename b=type,rename".
 pub fn reverted(undone: Changes<Text, Text>) -> Text {
   undone
-    .map((document, changes) => "{document}={changes.map(change => change.value).join(",")}")
+    .map((document, changes) => "{document}={changes.map(change => "{change}").join(",")}")
     .sorted()
     .join(" ")
 }
 
+// For a plan that should be refused.
+pub fn unreached(_changes: Changes<Text, Text>) { panic("a refused plan hands back nothing") }
+
 // Approves whatever is planned.
 pub fn undo_in(edit history: Edits, document: Str) -> Text {
-  reverted(history.undo(plan(history, document)))
+  history.undo(plan(history, document), reverted)
 }
 
 pub fn redo_in(edit history: Edits, document: Str) -> Text {
-  reverted(history.redo(redo_plan(history, document)))
+  history.redo(redo_plan(history, document), reverted)
 }

@@ -8,7 +8,7 @@ test "a label that lists thousands of files isn't kept once for each" {
   undone_count = tasks.isolated(limits: tasks.Limits { memory: 16 << 20 }, () => {
     var history = Edits.new()
     history.record_shared(label, changes)
-    history.undo(plan(history, "src/file0.py")).size
+    history.undo(plan(history, "src/file0.py"), undone => undone.size)
   })
 
   expect undone_count == changes.size
@@ -22,7 +22,7 @@ test "nor is it copied for each piece in a plan, once its step is split" {
     history.record_shared("Format", changes)
     history.split(history.record_shared(label, changes[1..]))
     approved = plan(history, "src/file0.py")
-    _ = history.undo(approved)
+    history.undo(approved, _ => {})
     approved.steps.size
   })
 
@@ -33,24 +33,24 @@ test "memory follows the size of what's recorded, whichever parts of it are larg
   (label, changes) = any_action()
   step_count = each(1, 10)
   first_name = changes[0].0
-  undone = tasks.isolated(limits: limits_for(step_count, label, changes), () => {
+  undone_count = tasks.isolated(limits: limits_for(step_count, label, changes), () => {
     var history = Edits.new()
     actions = List.filled_by(step_count, _ => history.record_shared(label, changes))
     history.close(first_name)
     history.forget(first_name)
     for action in actions { history.split(action) }
     history.record_shared(label, changes)
-    history.undo(plan(history, first_name))
+    history.undo(plan(history, first_name), undone => undone.size)
   })
 
-  expect undone.size == changes.size
+  expect undone_count == changes.size
 }
 
 test "so does the memory that it takes to plan and undo all of it, split or not" {
   (label, changes) = any_action()
   step_count = each(1, 10)
   is_split = each(false, true)
-  undone = tasks.isolated(limits: limits_for(step_count + 1, label, changes), () => {
+  undone_count = tasks.isolated(limits: limits_for(step_count + 1, label, changes), () => {
     var history = Edits.new()
     history.record_shared(label, changes + [("start", "start")])
     for _ in 0..step_count {
@@ -58,10 +58,10 @@ test "so does the memory that it takes to plan and undo all of it, split or not"
       if is_split { history.split(action) }
     }
 
-    history.undo(plan(history, "start"))
+    history.undo(plan(history, "start"), undone => undone.values().sum(list => list.size))
   })
 
-  expect undone.values().sum(list => list.size) == (step_count + 1) * changes.size + 1
+  expect undone_count == (step_count + 1) * changes.size + 1
 }
 
 test "undoing and redoing again and again takes no more memory" {
@@ -71,8 +71,8 @@ test "undoing and redoing again and again takes no more memory" {
     var history = Edits.new(), redone = 0
     history.record_shared(label, changes)
     for _ in 0..30 {
-      _ = history.undo(plan(history, first_name))
-      redone += history.redo(redo_plan(history, first_name)).size
+      history.undo(plan(history, first_name), _ => {})
+      redone += history.redo(redo_plan(history, first_name), applied => applied.size)
     }
 
     redone

@@ -137,6 +137,13 @@ fn Model.drop(edit self, document: Int, is_dropped: fn(ModelStep) -> Bool) {
   @steps.retain(step => not step.changes.is_empty())
 }
 
+// A copy of what an undo or a redo handed back.
+type Numbers = Map<Int, List<Int>>
+
+fn numbers_in(changes: Changes<Int, Int>) -> Numbers {
+  Map.of_pairs(changes.map((document, passed) => (document, passed.map(change => Int(change)))))
+}
+
 // The documents themselves, as the lists of changes that are applied to them. They know nothing of
 // steps or plans, and only notice if a change is handed back at a time when it would do damage.
 data Files { applied: Map<Int, List<Int>> = Map(), made_on: Map<Int, List<Int>> = Map() }
@@ -147,17 +154,17 @@ fn Files.make(edit self, document: Int, change: Int) {
   applied.push(change)
 }
 
-fn Files.revert(edit self, undone: Changes<Int, Int>) {
+fn Files.revert(edit self, undone: Numbers) {
   for document, changes in undone {
-    for change in changes { expect @applied[document].pop() == change.value }
+    for change in changes { expect @applied[document].pop() == change }
   }
 }
 
-fn Files.apply(edit self, redone: Changes<Int, Int>) {
+fn Files.apply(edit self, redone: Numbers) {
   for document, changes in redone {
     for change in changes {
-      expect @applied[document] == @made_on[change.value]
-      @applied[document].push(change.value)
+      expect @applied[document] == @made_on[change]
+      @applied[document].push(change)
     }
   }
 }
@@ -343,15 +350,15 @@ fn Session.check_redo_refusal(self, proposal: RedoProposal) -> ignorable Refusal
 
 fn Session.approve(edit self, proposal: Proposal) {
   refusal = @check_refusal(proposal)
-  undone = @history.undo(proposal.plan) catch failure {
+  undone = @history.undo(proposal.plan, numbers_in) catch failure {
     expect refusal == failure
     return
   }
 
-  var expected = Changes<Int, Int>()
+  var expected = Numbers()
   for step in reverse proposal.steps {
     for (document, change) in reverse step.changes {
-      expected.get_or_insert(document, []).push(Frozen.of(change))
+      expected.get_or_insert(document, []).push(change)
     }
   }
 
@@ -366,16 +373,14 @@ fn Session.approve(edit self, proposal: Proposal) {
 
 fn Session.approve_redo(edit self, proposal: RedoProposal) {
   refusal = @check_redo_refusal(proposal)
-  redone = @history.redo(proposal.plan) catch failure {
+  redone = @history.redo(proposal.plan, numbers_in) catch failure {
     expect refusal == failure
     return
   }
 
-  var expected = Changes<Int, Int>()
+  var expected = Numbers()
   for step in proposal.steps {
-    for (document, change) in step.changes {
-      expected.get_or_insert(document, []).push(Frozen.of(change))
-    }
+    for (document, change) in step.changes { expected.get_or_insert(document, []).push(change) }
   }
 
   expect refusal is none and redone == expected

@@ -1,7 +1,7 @@
 import crossundo { History, RedoPlan }
 import ./helpers {
   Edits, act, history_of, make, outline, plan, planned, redo_in, redo_plan, redo_planned, reverted,
-  undo_in,
+  undo_in, unreached,
 }
 
 test "a redone step is as it was, and can be undone again" {
@@ -10,7 +10,7 @@ test "a redone step is as it was, and can be undone again" {
   make(edit history, "Type", "b2")
   expect history.plan_redo("a") is none and history.plan_redo("b") is none
   first = plan(history, "a")
-  _ = history.undo(first)
+  history.undo(first, _ => {})
   expect outline(history.redo_steps("a")) == "Rename:ab"
   expect outline(history.redo_steps("b")) == "Rename:ab Type:b"
   expect redo_planned(history, "a") == "Rename:ab"
@@ -48,9 +48,9 @@ test "a step that lost a document to new work is redone only once it's split" {
   blocked = redo_plan(history, "b")
   expect blocked.steps.map(step => step.action) == [rename]
   expect blocked.steps[0].documents.sorted() == ["b", "c"] and blocked.steps[0].forgotten == ["a"]
-  expect history.redo(blocked) fails :must_split([rename])
+  expect history.redo(blocked, unreached) fails :must_split([rename])
   expect undo_in(edit history, "a") == "a=a2"
-  expect history.redo(blocked) fails :must_split([rename])
+  expect history.redo(blocked, unreached) fails :must_split([rename])
 
   history.split(rename)
   expect redo_in(edit history, "b") == "b=b1"
@@ -66,18 +66,18 @@ test "a redo is refused if it's stale, then if a step must be split, then if a d
   history.close("b")
   first = redo_plan(history, "a")
   before = history
-  expect history.redo(first) fails :closed(["b"])
+  expect history.redo(first, unreached) fails :closed(["b"])
   expect history == before
 
   history.forget("c")
-  expect history.redo(first) fails :stale
-  expect history.redo(redo_plan(history, "a")) fails :must_split([rename])
+  expect history.redo(first, unreached) fails :stale
+  expect history.redo(redo_plan(history, "a"), unreached) fails :must_split([rename])
   history.split(rename)
   expect redo_in(edit history, "a") == "a=a1"
   waiting = redo_plan(history, "b")
-  expect history.redo(waiting) fails :closed(["b"])
+  expect history.redo(waiting, unreached) fails :closed(["b"])
   history.reopen("b")
-  expect reverted(history.redo(waiting)) == "b=b1"
+  expect history.redo(waiting, reverted) == "b=b1"
 }
 
 test "a plan to redo outlives work elsewhere, and runs once it's the right one again" {
@@ -96,7 +96,7 @@ test "a plan to redo outlives work elsewhere, and runs once it's the right one a
   _ = undo_in(edit history, "b")
   expect history.redo_refusal(first) == :stale and redo_planned(history, "a") == "Type:b Rename:ab"
   _ = redo_in(edit history, "b")
-  expect reverted(history.redo(first)) == "a=a1 b=b2"
+  expect history.redo(first, reverted) == "a=a1 b=b2"
 }
 
 // test/wrong_plan.sh shows that neither plan can be given to the other's call.
@@ -104,11 +104,11 @@ test "a plan to undo runs again after a redo, whose own plan is then stale" {
   var history = Edits.new()
   make(edit history, "Type", "a1")
   first = plan(history, "a")
-  _ = history.undo(first)
+  history.undo(first, _ => {})
   second = redo_plan(history, "a")
-  expect reverted(history.redo(second)) == "a=a1"
-  expect history.redo(second) fails :stale
-  expect reverted(history.undo(first)) == "a=a1"
+  expect history.redo(second, reverted) == "a=a1"
+  expect history.redo(second, unreached) fails :stale
+  expect history.undo(first, reverted) == "a=a1"
 }
 
 test "a split step's pieces are redone separately" {
@@ -136,7 +136,7 @@ test "a plan to redo can't be edited to leave a step out, or to add one" {
   for _ in 0..3 { _ = undo_in(edit history, "b") }
   steps = history.redo_steps("b")
   edited = RedoPlan<Text> { document: "a", steps: steps[each(0, 1)..each(1, 3)] }
-  expect history.redo(edited) fails :stale
+  expect history.redo(edited, unreached) fails :stale
 }
 
 unique type Snapshot { opacity: F64 }
@@ -144,8 +144,6 @@ unique type Snapshot { opacity: F64 }
 test "a change needn't be something that can be copied or compared" {
   var history = History<Int, Snapshot>.new()
   history.record("fade", 7, Snapshot { opacity: 0.5 })
-  undone = history.undo(try history.plan_undo(7))
-  redone = history.redo(try history.plan_redo(7))
-  history.forget(7)
-  expect undone[7][0].opacity == 0.5 and redone[7][0].opacity == 0.5
+  expect history.undo(try history.plan_undo(7), undone => undone[7][0].opacity) == 0.5
+  expect history.redo(try history.plan_redo(7), redone => redone[7][0].opacity) == 0.5
 }

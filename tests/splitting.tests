@@ -1,5 +1,5 @@
 import crossundo { NotShared }
-import ./helpers { Edits, act, history_of, outline, plan, planned, undo_in }
+import ./helpers { Edits, act, history_of, outline, plan, planned, undo_in, unreached }
 
 test "a split step is undone in one document at a time" {
   var history = Edits.new()
@@ -35,7 +35,7 @@ test "a plan from before a split is stale" {
   var history = history_of("rename:ab")
   approved = plan(history, "a")
   history.split(approved.steps[0].action)
-  expect history.undo(approved) fails :stale
+  expect history.undo(approved, unreached) fails :stale
 }
 
 test "only a shared step that's still in the history can be split" {

@@ -1,5 +1,5 @@
 import crossundo { History, Plan }
-import ./helpers { Edits, act, history_of, outline, plan, planned, reverted, undo_in }
+import ./helpers { Edits, act, history_of, outline, plan, planned, reverted, undo_in, unreached }
 
 test "a document's steps come back in reverse order" {
   var history = history_of("one:a other:b two:a")
@@ -27,7 +27,7 @@ test "a plan is refused if a new step would be undone with it" {
   approved = plan(history, "a")
   act(edit history, "type", each("a", "b", "bc"))
   before = history
-  expect history.undo(approved) fails :stale
+  expect history.undo(approved, unreached) fails :stale
   expect history == before
 }
 
@@ -36,7 +36,7 @@ test "a plan outlives work in other documents" {
   approved = plan(history, "a")
   act(edit history, "type", "c")
   expect undo_in(edit history, "d") == "d=type"
-  expect reverted(history.undo(approved)) == "a=rename b=rename"
+  expect history.undo(approved, reverted) == "a=rename b=rename"
 }
 
 type Work = record | share | undo | split | close | forget
@@ -53,7 +53,9 @@ test "a plan with wide and split steps outlives any work in other documents" {
     match each(Work.all) {
       :record => history.record("type", "z", "type")
       :share => act(edit history, "inline", "yxz")
-      :undo => if history.plan_undo("y") is some(other) { _ = history.undo(other) }
+      :undo => if history.plan_undo("y") is some(other) {
+        history.undo(other, _ => {})
+      }
       :split => history.split(older) catch _ {}
       :close => history.close("z")
       :forget => history.forget(each("x", "y"))
@@ -62,31 +64,34 @@ test "a plan with wide and split steps outlives any work in other documents" {
     expect history.plan_undo("a") == approved
   }
 
-  expect reverted(history.undo(approved))
+  expect history.undo(approved, reverted)
     == "a=rename b=extract,move,rename c=extract,move,rename d=extract,move,rename"
 }
 
 test "a plan can't be used twice, even on a step that looks the same" {
   var history = history_of("type:a type:a")
   approved = plan(history, "a")
-  _ = history.undo(approved)
-  expect history.undo(approved) fails :stale
+  history.undo(approved, _ => {})
+  expect history.undo(approved, unreached) fails :stale
   act(edit history, "type", "a")
-  expect history.undo(approved) fails :stale
+  expect history.undo(approved, unreached) fails :stale
 }
 
 test "of two overlapping plans that await approval, only the first to be approved runs" {
   var history = history_of("rename:ab move:bc")
   plans = [plan(history, "a"), plan(history, "c")]
   first = each(0, 1)
-  _ = history.undo(plans[first])
-  expect history.undo(plans[1 - first]) fails :stale
+  history.undo(plans[first], _ => {})
+  expect history.undo(plans[1 - first], unreached) fails :stale
 }
 
 test "a plan can't be edited to leave a step out" {
   var history = history_of("rename:ab type:b")
   steps = plan(history, "a").steps
-  expect history.undo(Plan<Text> { document: "a", steps: steps[each(1, 2)..] }) fails :stale
+  expect history.undo(
+    Plan<Text> { document: "a", steps: steps[each(1, 2)..] },
+    unreached,
+  ) fails :stale
   expect planned(history, "a") == "type:b rename:ab"
 }
 
@@ -100,7 +105,7 @@ test "a plan can't be edited to show the user something else" {
     else => edited.steps.insert(0, edited.steps[0])
   }
 
-  expect history.undo(edited) fails :stale
+  expect history.undo(edited, unreached) fails :stale
 }
 
 unique type Snapshot { size: Int }
@@ -108,5 +113,5 @@ unique type Snapshot { size: Int }
 test "a change needn't be something that can be copied" {
   var history = History<Int, Snapshot>.new()
   history.record("fill", 7, Snapshot { size: 3 })
-  expect history.undo(try history.plan_undo(7))[7][0].size == 3
+  expect history.undo(try history.plan_undo(7), undone => undone[7][0].size) == 3
 }
