@@ -3,6 +3,9 @@
 // nothing.
 import crossundo { ActionId, Changes, History, Plan, RedoPlan, Refusal, Step }
 import random
+import ./backups { Backup, FakeStore, Store, backup }
+
+with Store = FakeStore.new()
 
 // There are few documents, so that steps often overlap.
 const document_count = 5
@@ -140,8 +143,8 @@ fn Model.drop(edit self, document: Int, is_dropped: fn(ModelStep) -> Bool) {
 // A copy of what an undo or a redo handed back.
 type Numbers = Map<Int, List<Int>>
 
-fn numbers_in(changes: Changes<Int, Int>) -> Numbers {
-  Map.of_pairs(changes.map((document, passed) => (document, passed.map(change => Int(change)))))
+fn numbers_in(changes: Changes<Int, Backup>) -> Numbers {
+  Map.of_pairs(changes.map((document, passed) => (document, passed.map(change => change.number))))
 }
 
 // The documents themselves, as the lists of changes that are applied to them. They know nothing of
@@ -191,7 +194,7 @@ type Call =
   | forget(Doc)
 
 type Session {
-  history: History<Int, Int> = History.new(),
+  history: History<Int, Backup> = History.new(),
   model: Model = Model {},
   actions: List<ActionId> = [],
   proposals: List<Proposal> = [],
@@ -205,11 +208,12 @@ fn Session.run(edit self, call: Call) {
   match call {
     :record(document) => {
       change = @new_change()
-      @note_action(@history.record(label, document, change), label, [(document, change)])
+      @note_action(@history.record(label, document, backup(change)), label, [(document, change)])
     }
     :record_shared(documents) => {
       changes = documents.map(document => (Int(document), @new_change()))
-      @note_action(@history.record_shared(label, changes), label, changes)
+      backups = changes.map(change => (change.0, backup(change.1)))
+      @note_action(@history.record_shared(label, backups), label, changes)
     }
     :continue_latest(document) => {
       latest = @model.find_latest(document).map(at => @model.steps[at])
@@ -267,6 +271,10 @@ fn Session.run(edit self, call: Call) {
     expect @history.is_closed(document) == @model.closed.has(document)
   }
 
+  // Each change that has left was freed once, and no other has been.
+  kept = Set.of(@model.steps.flat_map(step => step.changes.map(change => change.1)))
+  expect Store.all_freed() == @all_changes().filter(change => not kept.has(change))
+
   // Few plans are ever approved, so this is what finds one that went stale for no reason.
   for proposal in @proposals.last_items(6) { @check_refusal(proposal) }
   for proposal in @redo_proposals.last_items(6) { @check_redo_refusal(proposal) }
@@ -276,6 +284,8 @@ fn recent<T: Copy>(items: [T], pick: u8) -> T? {
   if items.is_empty() { none } else { items[items.size - 1 - Int(pick) % items.size] }
 }
 
+fn Session.all_changes(self) -> List<Int> { List.filled_by(@change_count, at => at + 1) }
+
 fn Session.new_change(edit self) -> Int {
   @change_count += 1
   @change_count
@@ -283,7 +293,7 @@ fn Session.new_change(edit self) -> Int {
 
 fn Session.continue_step(edit self, label: Str, document: Int) {
   change = @new_change()
-  action = @history.continue_step(label, document, change)
+  action = @history.continue_step(label, document, backup(change))
   if @model.join(label, document, change) is some(joined) {
     expect action == joined
     @files.make(document, change)
@@ -398,6 +408,9 @@ fn has_step(steps: [ModelStep], step: ModelStep) -> Bool {
 test "it agrees with the model on any calls" (calls: List<Call>) {
   var session = Session {}
   for call in calls { session.run(call) }
+  made = session.all_changes()
+  _ = take session
+  expect Store.all_freed() == made
 }
 
 // Generated lists are short, and forget too often for a long chain of shared steps to build up.

@@ -1,0 +1,89 @@
+// Changes that have a cleanup, or hold an open file.
+import crossundo { Changes, History }
+import io
+import system { FakeDisk }
+import ./backups { Backup, FakeStore, Store, backup }
+
+with Store = FakeStore.new()
+
+type Images = History<Text, Backup>
+
+// Writes what an undo or a redo handed back as "a: 4 3; b: 2".
+fn given(changes: Changes<Text, Backup>) -> Text {
+  changes
+    .map((document, passed) => "{document}: {passed.map(change => "{change.number}").join(" ")}")
+    .sorted()
+    .join("; ")
+}
+
+fn unreached(_changes: Changes<Text, Backup>) { panic("a refused plan hands back nothing") }
+
+test "a change is freed once, when the history is dropped" {
+  var history = Images.new()
+  history.record("Blur", "a", backup(1))
+  expect history.undo(try history.plan_undo("a"), given) == "a: 1"
+  expect history.redo(try history.plan_redo("a"), given) == "a: 1"
+  expect history.undo(try history.plan_undo("a"), given) == "a: 1"
+  expect Store.all_freed() == []
+  _ = take history
+  expect Store.all_freed() == [1]
+}
+
+test "new work and forgetting free just the changes that leave" {
+  var history = Images.new()
+  crop = history.record_shared("Crop", [("a", backup(1)), ("b", backup(2))])
+  for number in [3, 4] { history.continue_step("Paint", "a", backup(number)) }
+  expect history.undo(try history.plan_undo("b"), given) == "a: 4 3 1; b: 2"
+  expect Store.all_freed() == []
+
+  history.record("Fill", "a", backup(5))
+  expect Store.all_freed() == [1, 3, 4]
+  expect history.redo(try history.plan_redo("b"), unreached) fails :must_split([crop])
+  history.split(crop)
+  expect history.redo(try history.plan_redo("b"), given) == "b: 2"
+  expect Store.all_freed() == [1, 3, 4]
+
+  history.forget("b")
+  expect Store.all_freed() == [1, 2, 3, 4]
+  _ = take history
+  expect Store.all_freed() == [1, 2, 3, 4, 5]
+}
+
+test "a refusal gives and frees nothing" {
+  var history = Images.new()
+  history.record_shared("Crop", [("a", backup(1)), ("b", backup(2))])
+  plan = try history.plan_undo("a")
+  history.close("b")
+  expect history.undo(plan, unreached) fails :closed(["b"])
+  history.reopen("b")
+  history.record("Fill", "b", backup(3))
+  expect history.undo(plan, unreached) fails :stale
+  expect history.undo(try history.plan_undo("a"), given) == "a: 1; b: 3 2"
+  expect Store.all_freed() == []
+  _ = take history
+  expect Store.all_freed() == [1, 2, 3]
+}
+
+data DiskFull {}
+
+test "if reverting or applying fails, the step stays marked, and its change is kept" {
+  var history = Images.new()
+  history.record("Blur", "a", backup(1))
+  expect history.undo(try history.plan_undo("a"), _ => { fail DiskFull {} }) fails DiskFull {}
+  expect history.plan_undo("a") is none
+  expect history.redo(try history.plan_redo("a"), _ => { fail DiskFull {} }) fails DiskFull {}
+  expect history.plan_redo("a") is none
+  expect history.undo(try history.plan_undo("a"), given) == "a: 1" and Store.all_freed() == []
+}
+
+type Saved { file: io.File }
+
+test "a change's file is open each time it's lent"
+    with Fs, Disk, FileInfo, FileControl = FakeDisk.new() {
+  io.save("backup", "pixels")
+  var history = History<Text, Saved>.new()
+  history.record("Blur", "a", Saved { file: io.open("backup") })
+  undone = history.undo(try history.plan_undo("a"), changes => changes["a"][0].file.read_all())
+  redone = history.redo(try history.plan_redo("a"), changes => changes["a"][0].file.read_all())
+  expect undone.utf8() == "pixels" and redone.utf8() == "pixels"
+}
