@@ -1,6 +1,7 @@
 // Runs the shapes of history that a careless design would take quadratic time on, or overflow the
 // stack on. Each takes a second or two, and would take far longer if it were quadratic.
 import crossundo { Changes, History }
+import tasks
 
 type Edits = History<Int, Int>
 
@@ -168,6 +169,45 @@ fn long_run_planned() -> Bool {
   undo_in(edit history, 0)[1].size == size + 1
 }
 
+// Planning again for each question would take most of an hour.
+const question_count = 200_000
+
+// A small plan waits while more and more steps get in its way, and runs once they're undone.
+fn stale_undo() -> Bool {
+  var history = Edits.new()
+  history.record_shared("Rename", [(0, 1), (1, 2)])
+  plan = history.plan_undo(0) else return false
+  for change in 0..question_count {
+    history.record("Type", 1, change)
+    is_stale = history.undo(plan, _ => false) catch :stale { true }
+    if not is_stale or history.refusal(plan) != :stale { return false }
+  }
+
+  for _ in 0..question_count { _ = undo_in(edit history, 1) }
+  history.undo(plan, undone => undone.size == 2 and undone[0][..] == [1] and undone[1][..] == [2])
+}
+
+fn stale_redo() -> Bool {
+  var history = Edits.new()
+  for change in 0..question_count { history.record("Type", 1, change) }
+  history.record_shared("Rename", [(0, 1), (1, 2)])
+  _ = undo_in(edit history, 0)
+  plan = history.plan_redo(0) else return false
+  if plan.steps.size != 1 { return false }
+  for _ in 0..question_count {
+    _ = undo_in(edit history, 1)
+    is_stale = history.redo(plan, _ => false) catch :stale { true }
+    if not is_stale or history.redo_refusal(plan) != :stale { return false }
+  }
+
+  for _ in 0..question_count { _ = redo_in(edit history, 1) }
+  history.redo(plan, redone => redone.size == 2 and redone[0][..] == [1] and redone[1][..] == [2])
+}
+
+fn in_seconds<E: Copy>(shape: concurrent fn() -> Bool fails E) -> Bool {
+  tasks.isolated(limits: tasks.Limits { cpu: :total(20s) }, shape)
+}
+
 fn report(name: Str, start: MonotonicTime, is_right: Bool) {
   if not is_right { panic("wrong answer for {name}") }
   Console.print("{name}: {(Clock.monotonic() - start).ms()} ms")
@@ -186,4 +226,6 @@ fn main() {
   report("wide step dropped", Clock.monotonic(), wide_step_dropped())
   report("long run", Clock.monotonic(), long_run())
   report("long run planned", Clock.monotonic(), long_run_planned())
+  report("stale undo", Clock.monotonic(), in_seconds(stale_undo))
+  report("stale redo", Clock.monotonic(), in_seconds(stale_redo))
 }
