@@ -78,7 +78,7 @@ The typing is in the rename's way, so it's undone first, and the paste is left a
 - A change is cleaned up once, when it leaves the history: its document is forgotten, new work drops it while it's undone, or the history is dropped. Changes that leave together go in no promised order.
 - An undo takes a `Plan` and a redo takes a `RedoPlan`, so a program that mixes them up doesn't compile.
 - A history is kept only in memory, and old steps are never dropped to make room.
-- Planning, undoing and redoing take time that depends on the size of the plan, and not of the history. Recording also pays for what it drops. Continuing is no slower for a step that's already long. Recording, undoing and redoing a chain of 500,000 shared steps takes about three seconds. Each step that you're given has its own list of all its documents, so call `latest` for the document on screen, and not for every one.
+- Planning, undoing and redoing take time that depends on the size of the plan, and not of the history. Asking for a plan's refusal, or having it refused, depends on the plan that you hold, however large a new one would be. Recording also pays for what it drops. Continuing is no slower for a step that's already long. Recording, undoing and redoing a chain of 500,000 shared steps takes about three seconds. Each step that you're given has its own list of all its documents, so call `latest` for the document on screen, and not for every one.
 
 ## What's proved
 - **All or none.** Each shared step is always done in all the documents that it still has, or undone in them all. One that has lost a document can't be undone or redone until it's split. A step stays shared until it's split or has lost all its documents.
@@ -108,4 +108,4 @@ The typing is in the rename's way, so it's undone first, and the paste is left a
   - Their documents are named by `Text`, `Text?`, `Int`, a `distinct u64`, `List<Text>`, `List<u8>`, `[u8; 16]`, a tuple, a variant and two records.
   - Their changes are `Text`, `Frozen<Text>`, `Int`, `Int?`, `List<Text>`, `List<u8>`, `Map<Text, F64>`, a tuple, a recursive variant, a `unique` record, two with a `cleanup`, and a record that holds an open `io.File`.
 - That the memory of a history, and of a plan, is in proportion to what was recorded.
-- The speed. [test/large.stet](test/large.stet) runs twelve shapes of history with 500,000 steps, documents or changes, or more. One is a run of 1,000,000 changes. It sets no time limit of its own, so it would catch quadratic time, but not a small slowdown.
+- The speed. [test/large.stet](test/large.stet) runs twelve shapes of history with 500,000 steps, documents or changes, or more. One is a run of 1,000,000 changes. Two more refuse a stale plan after each of 200,000 steps. It would catch quadratic time, but not a small slowdown. [tests/waiting.tests](tests/waiting.tests) limits the memory that a refusal takes, for each way that a new plan can be large.

@@ -6,7 +6,8 @@
 
 pub module
 
-part planning, moving, removing, rules, laws, proofs/dropping, proofs/plans, proofs/unrelated
+part planning, waiting, moving, removing, rules, laws
+part proofs/dropping, proofs/plans, proofs/unrelated
 
 // Identifies one thing that the user did. Later actions have greater ids, and none is reused.
 pub type ActionId = distinct Int
@@ -328,7 +329,8 @@ pub fn History.plan_redo(self, document: Doc) -> RedoPlan<Doc>? {
   RedoPlan { document, steps: @steps_for(:redo, document) }
 }
 
-// Says why `undo` would refuse this plan now, or returns none if it wouldn't.
+// Says why `undo` would refuse this plan now, or returns none if it wouldn't. The time that this
+// takes depends on the size of this plan, however large a new one would be.
 pub fn History.refusal(self, plan: Plan<Doc>) -> Refusal<Doc>? {
   claim (result is none) == (@plan_undo(plan.document) == plan and @is_unblocked(plan.steps))
   claim if result is none {
@@ -339,12 +341,15 @@ pub fn History.refusal(self, plan: Plan<Doc>) -> Refusal<Doc>? {
   claim (result is some(:stale)) == (@plan_undo(plan.document) != plan)
   claim result is some(:stale) or @is_obstacle(:undo, result, plan.steps)
 
-  // Planning again costs no more than the undo, and lets a plan outlive edits that don't affect it.
+  // Planning again lets a plan outlive edits that don't affect it. It only costs as much as the
+  // plan that's held once that's known to be enough.
+  if not @are_enough(:undo, plan.document, plan.steps) { return :stale }
   if @plan_undo(plan.document) != plan { return :stale }
   @obstacle(:undo, plan.steps)
 }
 
-// Says why `redo` would refuse this plan now, or returns none if it wouldn't.
+// Says why `redo` would refuse this plan now, or returns none if it wouldn't. It costs what
+// `refusal` does.
 pub fn History.redo_refusal(self, plan: RedoPlan<Doc>) -> Refusal<Doc>? {
   claim (result is none) == (@plan_redo(plan.document) == plan and @is_unblocked(plan.steps))
   claim if result is none {
@@ -354,6 +359,7 @@ pub fn History.redo_refusal(self, plan: RedoPlan<Doc>) -> Refusal<Doc>? {
   claim (result is some(:stale)) == (@plan_redo(plan.document) != plan)
   claim result is some(:stale) or @is_obstacle(:redo, result, plan.steps)
 
+  if not @are_enough(:redo, plan.document, plan.steps) { return :stale }
   if @plan_redo(plan.document) != plan { return :stale }
   @obstacle(:redo, plan.steps)
 }

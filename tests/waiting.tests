@@ -54,7 +54,10 @@ test "so is a small plan to redo" {
   history.record_shared("Rename", [(0, 0), (1, 0)])
   history.undo(try history.plan_undo(0), _ => {})
   plan = try history.plan_redo(0)
-  while history.plan_undo(document) is some(earlier) { history.undo(earlier, _ => {}) }
+  while history.plan_undo(document) is some(earlier) {
+    history.undo(earlier, _ => {})
+  }
+
   if bulk is :lost_documents { forget_others(edit history) }
   expect tasks.isolated(limits: little, () => history.redo_refusal(plan)) == :stale
 }
