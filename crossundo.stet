@@ -7,7 +7,7 @@
 pub module
 
 part planning, waiting, moving, removing, rules, laws
-part proofs/dropping, proofs/plans, proofs/unrelated
+part proofs/dropping, proofs/plans, proofs/unrelated, proofs/walking
 
 // Identifies one thing that the user did. Later actions have greater ids, and none is reused.
 pub type ActionId = distinct Int
@@ -305,6 +305,7 @@ pub fn History.plan_undo(self, document: Doc) -> Plan<Doc>? {
     plan.document == document and @is_plan_for(:undo, document, plan.steps)
   }
 
+  claim if result is some(plan) { @skips_nothing(:undo, plan.steps) }
   claim if result is some(plan) {
     every step in plan.steps { step.is_shared() == @links.has(step.action) }
   }
@@ -321,6 +322,7 @@ pub fn History.plan_redo(self, document: Doc) -> RedoPlan<Doc>? {
     plan.document == document and @is_plan_for(:redo, document, plan.steps)
   }
 
+  claim if result is some(plan) { @skips_nothing(:redo, plan.steps) }
   claim if result is some(plan) {
     every step in plan.steps { step.is_shared() == @links.has(step.action) }
   }
@@ -427,7 +429,10 @@ pub fn History.undo<Doc: Key + Copy + Owned, Change: Owned, Answer: Owned, E>(
   claim if refused is none { before.hands_over(self) }
 
   if @refusal(plan) is some(refusal) { fail refusal }
-  @carry_out(:undo, plan.document, plan.steps, revert)
+
+  // The cursors move first, so that a caller who fails halfway isn't given the same changes again.
+  starts = @carry_out(:undo, plan.document, plan.steps)
+  hand_over(@changes_since(starts), revert)
 }
 
 // Marks an approved plan's steps as done again, and then calls `apply` once with their changes, and
@@ -449,7 +454,8 @@ pub fn History.redo<Doc: Key + Copy + Owned, Change: Owned, Answer: Owned, E>(
   claim if refused is none { before.hands_over(self) }
 
   if @redo_refusal(plan) is some(refusal) { fail refusal }
-  @carry_out(:redo, plan.document, plan.steps, apply)
+  starts = @carry_out(:redo, plan.document, plan.steps)
+  hand_over(@changes_since(starts), apply)
 }
 
 // Turns a shared step into one local step in each of its documents, for good. Each keeps the step's

@@ -2,14 +2,14 @@
 
 part of crossundo
 
-// The steps are the ones that were approved, which only the claims need.
-fn History.carry_out<Doc: Key + Copy + Owned, Change: Owned, Answer: Owned, E>(
+// Moves the cursors, and returns where each one that moved was. The steps are the ones that were
+// approved, which only the claims need.
+fn History.carry_out(
   edit self,
   direction: Direction,
   document: Doc,
   steps: [Step<Doc>],
-  receive: fn(Changes<Doc, Change>) -> Answer fails E,
-) -> Answer fails E {
+) -> Map<Doc, Size> {
   proved require @has_next(direction, document)
 
   // As a `proved require`, this would come from `refusal`'s claims, which no guard can rely on.
@@ -17,15 +17,17 @@ fn History.carry_out<Doc: Key + Copy + Owned, Change: Owned, Answer: Owned, E>(
 
   claim identical(self, History { ..old self, cursors: @cursors })
   claim if is_approved { (old self).carries_out(self, direction, steps) }
-  claim (old self).hands_over(self)
+  claim every other: Doc {
+    result.has(other) == (@cursor(other) != (old self).cursor(other))
+  }
+
+  claim every other, start in result { start == (old self).cursor(other) }
 
   cut = @cut_for(direction, document)
   proof if is_approved { cut_is_approved(self, direction, document, steps, cut) }
   starts = @cursors_in(cut)
-
-  // The cursors move first, so that a caller who fails halfway isn't given the same changes again.
   @move_to(direction, cut)
-  hand_over(@changes_since(starts), receive)
+  starts
 }
 
 // A claim can't name the calls of a function that's passed in, so it names this one's.

@@ -12,12 +12,14 @@ type Direction = undo | redo
 fn History.steps_for(self, direction: Direction, document: Doc) -> List<Step<Doc>> {
   proved require @has_next(direction, document)
   claim @is_plan_for(direction, document, result)
+  claim @skips_nothing(direction, result)
   claim every step in result { step.is_shared() == @links.has(step.action) }
 
   cut = @cut_for(direction, document)
   steps = @steps_in(direction, cut)
   proof steps_are_forced(self, direction, document, steps, cut)
   proof requested_is_last(self, direction, document, steps, cut)
+  proof cut_skips_nothing(self, direction, steps, cut)
   steps
 }
 

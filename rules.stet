@@ -259,6 +259,18 @@ spec fn History.is_plan_for(
     }
 }
 
+// Each entry of these steps can move in this direction, and they leave out none on the way to it.
+spec fn History.skips_nothing(self, direction: Direction, steps: [Step<Doc>]) -> Bool {
+  every document, stack in @stacks {
+    every at in 0..stack.size {
+      if @lists(steps, document, at) {
+        @can_move(direction, document, at)
+          and @lists_range(steps, document, @low(document, at), @high(document, at))
+      }
+    }
+  }
+}
+
 // None of the steps touched a document that's closed, or has lost one.
 spec fn History.is_unblocked(self, steps: [Step<Doc>]) -> Bool {
   every step in steps {
