@@ -83,4 +83,14 @@ fn History.truncate(edit self, document: Doc, kept: Size) {
     link.forgotten.push(document)
     if link.positions.is_empty() { @links.swap_remove(entry.action) }
   }
+
+  // What's left of each shared step is done or undone as it was, and so is still whole. Without
+  // this step, the prover only finds that for some types of document.
+  prove every action, link in @links {
+    every other, at in link.positions {
+      before.links.get(action) is some(was)
+        and was.positions.get(other) == at
+        and is_undone(@cursors, other, at) == is_undone(before.cursors, other, at)
+    }
+  }
 }

@@ -13,8 +13,18 @@ unique type Edit { number: Int, opacity: F64 = 0.5, parts: List<Edit> = [] } cle
 
 fn free(number: Int) { Log.line("free {number}") }
 
+data NotANumber {}
+
 fn main() {
   sketch = File { folder: "drafts", number: 1 }
   poster = File { folder: "drafts", number: 2 }
   check(sketch, poster, number => Edit { number, parts: [Edit { number }] }, made => made.number)
+
+  // Reading one of these changes can fail, so the claims are proved for such a caller too.
+  check<List<Text>, Text>(
+    ["src", "a.py"],
+    ["src", "b.py"],
+    number => "{number}",
+    text => text.to_int() else fail NotANumber {},
+  )
 }

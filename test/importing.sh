@@ -81,7 +81,6 @@ fn read_back(saved: Saved) -> Int { number_in(saved.file.read_all().utf8_lossy()
 fn number_in(text: Str) -> Int { text.to_int() else panic("a change is a number") }
 
 fn main() {
-  check<List<Text>, Text>(["src", "a.py"], ["src", "b.py"], n => "{n}", text => number_in(text))
   check<List<Text>, Map<Text, F64>>(
     [],
     [""],
