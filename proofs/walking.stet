@@ -104,23 +104,10 @@ proof fn entry_is_next<Doc: Key + Copy + Owned, Change: Owned>(
   require history.skips_nothing(direction, steps), history.is_past(direction, cut, steps[..done])
   claim at == history.next_in(direction, cut, document)
 
-  prove history.lists(steps, document, at)
-  prove history.can_move(direction, document, at)
   prove not history.lists(steps[..done], document, at)
-  prove not history.moves(cut, document, at)
 
   next = history.next_in(direction, cut, document)
-  if next != at {
-    prove history.low(document, at) <= next < history.high(document, at)
-    prove history.lists(steps, document, next)
-    prove is_sooner(direction, history.stack(document)[next].action, steps[done].action)
-    prove every later in done..steps.size {
-      not is_sooner(direction, steps[later].action, steps[done].action)
-    }
-
-    prove history.lists(steps[..done], document, next)
-    prove history.moves(cut, document, next)
-  }
+  if next != at { prove history.lists(steps, document, next) }
 }
 
 proof fn step_is_next<Doc: Key + Copy + Owned, Change: Owned>(
