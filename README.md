@@ -87,24 +87,26 @@ The typing is in the rename's way, so it's undone first, and the paste is left a
 - **Exact order.** Recording puts a step's changes right after what's done in each of its documents. An undo takes the last steps that are done, and hands back exactly their changes, in reverse. A redo takes the first steps that are undone, and hands back exactly their changes, in order. Neither names any other document, or alters a step.
 - **A change joins only the right step.** Continuing joins a step exactly when that's the document's next to undo, is local, has the same label, and there's nothing to redo there. The change goes after the step's others, so undo and redo hand it back with them. You get the step's id, none is used up, and nothing else changes. Otherwise continuing records. No call adds a change to a shared step, a step with another label, or a step in another document.
 - **A change is redone on top of what it was made on.** No call alters the changes that come before one in its document, and it's only redone once they're all done.
-- **Only what was approved.** An undo or a redo takes the plan's steps and no others. It runs exactly when the plan is the one that the same request would give now, has no closed document, and has no step that has lost one. If it's refused, nothing changes. A change that joins a step makes the plans that list it stale, so none slips into a plan that was approved.
+- **Only what was approved.** An undo or a redo takes the plan's steps and no others. It runs exactly when the plan is the one that the same request would give now, has no closed document, and has no step that has lost one. If it runs, your function is called once, and the steps are marked whether or not it fails. If it's refused, nothing changes, and your function isn't called. A change that joins a step makes the plans that list it stale, so none slips into a plan that was approved.
 - **A refusal gives the right reason.** It's the first of `:stale`, `:must_split` and `:closed` that applies, and lists all the plan's steps or documents that it applies to, once each, and no others. `:must_split` lists them in the plan's order. `undo` fails with the reason that `refusal` gives, and `redo` with the one that `redo_refusal` gives.
 - **Unrelated work doesn't make either kind of plan stale.** The same request gives the very same plan, down to the order of each step's documents and of a split step's pieces. Work is unrelated if it records, continues or forgets only in documents that the plan doesn't touch, splits an action that isn't in the plan, or closes or reopens anything. An undo or a redo is unrelated if its own plan shares no document with this one. It isn't enough that it was asked for in another document, since a shared step may lead back here.
 - **No change is lost, or undone or redone twice in a row.** It leaves the history only when its document is forgotten, or when it's undone and that document is recorded or continued in. A shared step then loses just that document. Only an undo or a redo changes whether a change is done.
 - No index is out of range, and the search for a plan always ends.
 
 ### Where the proofs stop
-- They're checked with Int for both documents and changes, and all but those in [laws.stet](laws.stet) with a pair of record types too. They aren't proved for every type.
+- They're checked with Int for both documents and changes, and all but those in [laws.stet](laws.stet) with a pair of record types, and with `List<Text>` and `Text`, too. Those about `undo` and `redo` are checked with the functions that this project passes them, some of which fail. They aren't proved for every type or function.
 - Your program's release proves none of them again, so it doesn't depend on the prover, whatever your types are. Each index is still tested as the program runs, which is why `stet add` reports guards that could panic. If you write a claim of your own that relies on the package's, your release proves those for your types, and fails if the prover gives up, so try it early.
-- They're about calls that return. A call can still run out of memory, and recording panics after 2^63 actions, which is the only rule that's checked at run time.
+- They're about calls that return. A call can still run out of memory, and recording panics after 2^63 actions, which is the only check that isn't proved to pass.
 - They end where `undo` and `redo` hand the changes back. Showing the plan, and reverting or applying the changes, are up to your program.
 - laws.stet proves the rules about what no call may do: lose a change, alter what it was made on, add it to the wrong step, slip it into an approved plan, or make an unrelated plan stale. It covers the calls that it lists, which today are all that change a history.
 
 ## What's only tested
 - That the fixed order of a split step's pieces is the one in which the action first changed their documents. It's compared with a slow model on generated sessions, as are the rules above.
+- That a change is cleaned up exactly once, and just when it leaves. When it leaves is proved, and the compiler runs the cleanup. The model compares what's been freed after every call.
+- That a program which keeps a lent change, or changes the history while it reads one, doesn't compile.
 - The words of a refusal, and the demo.
 - That a program which gives either plan to the other's call doesn't compile.
-- That a program which imports the package can be released. [test/importing.sh](test/importing.sh) releases the example above, and programs that make every call, and checks their answers.
+- That a program which imports the package can be released. [test/importing.sh](test/importing.sh) releases the example above, and programs that make every call. It checks their answers, and that no release depended on the package's claims. No type is known to fail.
   - Their documents are named by `Text`, `Text?`, `Int`, a `distinct u64`, `List<Text>`, `List<u8>`, `[u8; 16]`, a tuple, a variant and two records.
   - Their changes are `Text`, `Frozen<Text>`, `Int`, `Int?`, `List<Text>`, `List<u8>`, `Map<Text, F64>`, a tuple, a recursive variant, a `unique` record, two with a `cleanup`, and a record that holds an open `io.File`.
 - That the memory of a history, and of a plan, is in proportion to what was recorded.

@@ -1,4 +1,5 @@
 # Reviews
+Both bugs below have since been fixed, and so has the cost of asking about a stale plan. The owner wants no change for the other questions.
 
 ## 2027-01-07, of 00dd449
 
