@@ -1,4 +1,6 @@
-import ./helpers { act, history_of, plan, planned, reverted, undo_in, unreached }
+import ./helpers {
+  Edits, act, history_of, make, outline, plan, planned, reverted, undo_in, unreached,
+}
 
 test "a plan that reaches closed documents waits until they're all reopened" {
   var history = history_of("rename:ab move:bc type:c")
@@ -53,4 +55,17 @@ test "closes aren't counted" {
   history.close("a")
   history.reopen("a")
   expect undo_in(edit history, "a") == "a=type"
+}
+
+test "splitting the step that leads to a closed document takes a new plan" {
+  var history = Edits.new()
+  make(edit history, "Rename", "a1 b1")
+  move = make(edit history, "Move", "b2 c1")
+  approved = plan(history, "a")
+  history.close("c")
+  expect history.undo(approved, unreached) fails :closed(["c"])
+  history.split(move)
+  expect history.undo(approved, unreached) fails :stale
+  expect undo_in(edit history, "a") == "a=a1 b=b2,b1"
+  expect history.is_closed("c") and outline(history.steps("c")) == "Move:c"
 }

@@ -1,4 +1,4 @@
-import crossundo { History }
+import crossundo { History, NotShared }
 import ./helpers {
   Edits, make, outline, plan, planned, redo_in, redo_plan, reverted, undo_in, unreached,
 }
@@ -113,4 +113,22 @@ test "a change that joins needn't be something that can be copied or compared" {
   for width in [0.5, 1.5] { history.continue_step("Draw", 7, Stroke { width }) }
   widths = history.undo(try history.plan_undo(7), undone => undone[7].map(stroke => stroke.width))
   expect widths == [1.5, 0.5]
+}
+
+test "an action that changed nothing uses an id, and doesn't end a run" {
+  var history = Edits.new()
+  expect Int(history.continue_step("Type", "a", "x")) == 1
+  expect Int(make(edit history, "Nothing", "")) == 2
+  expect Int(history.continue_step("Type", "a", "y")) == 1
+  expect Int(make(edit history, "Paste", "b1")) == 3
+  expect undo_in(edit history, "a") == "a=y,x"
+}
+
+test "a step of several changes to one document is local, so it can be continued" {
+  var history = Edits.new()
+  action = make(edit history, "Format", "a1 a2")
+  expect history.split(action) fails NotShared { action }
+  expect carry_on(edit history, "Format", "a3") == 1 and history.latest("a")?.joined == 1
+  expect undo_in(edit history, "a") == "a=a3,a2,a1"
+  expect redo_in(edit history, "a") == "a=a1,a2,a3"
 }

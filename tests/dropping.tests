@@ -1,5 +1,5 @@
 // What an undo keeps for redo, and what drops it.
-import ./helpers { act, history_of, outline, undo_in }
+import ./helpers { Edits, act, history_of, make, outline, redo_in, redo_plan, undo_in, unreached }
 
 test "every step that an undo takes can be redone, next first" {
   var history = history_of("kept:b rename:ab type:b")
@@ -41,4 +41,19 @@ test "recording doesn't take its document from a step that's done" {
   _ = undo_in(edit history, "a")
   act(edit history, "paste", "a")
   expect undo_in(edit history, "b") == "a=paste,rename b=rename"
+}
+
+test "a step lists the documents that it lost in order, whichever way it lost them" {
+  var history = Edits.new()
+  rename = make(edit history, "Rename", "a1 b1 c1")
+  _ = undo_in(edit history, "a")
+  expect Int(history.continue_step("Rename", "c", "c2")) == 2
+  history.forget("a")
+  step = try history.next_redo("b")
+  expect outline([step]) == "Rename:b" and step.forgotten == ["c", "a"]
+  expect Int(rename) == 1
+  expect history.redo(redo_plan(history, "b"), unreached) fails :must_split([rename])
+  history.split(rename)
+  expect redo_in(edit history, "b") == "b=b1"
+  expect history.plan_redo("c") is none
 }

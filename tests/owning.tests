@@ -1,5 +1,5 @@
 // Changes that have a cleanup, or hold an open file.
-import crossundo { Changes, History }
+import crossundo { Changes, History, NotShared }
 import io
 import system { FakeDisk }
 import ./backups { Backup, FakeStore, Store, backup }
@@ -47,6 +47,23 @@ test "new work and forgetting free just the changes that leave" {
   expect Store.all_freed() == [1, 2, 3, 4]
   _ = take history
   expect Store.all_freed() == [1, 2, 3, 4, 5]
+}
+
+test "a shared step's changes are freed as it loses their documents, and then it's gone" {
+  var history = Images.new()
+  history.record("Blur", "a", backup(1))
+  crop = history.record_shared("Crop", [("a", backup(2)), ("b", backup(3))])
+  expect history.undo(try history.plan_undo("b"), given) == "a: 2; b: 3"
+  history.close("a")
+  history.record("Fill", "a", backup(4))
+  expect Store.all_freed() == [2] and history.is_closed("a")
+
+  history.forget("a")
+  expect Store.all_freed() == [1, 2, 4] and Int(crop) == 2
+  expect history.redo(try history.plan_redo("b"), unreached) fails :must_split([crop])
+  history.forget("b")
+  expect Store.all_freed() == [1, 2, 3, 4]
+  expect history.split(crop) fails NotShared { action: crop }
 }
 
 test "a refusal gives and frees nothing" {

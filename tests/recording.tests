@@ -1,5 +1,5 @@
 import crossundo { Step }
-import ./helpers { Edits, act, outline }
+import ./helpers { Edits, act, make, outline, undo_in }
 
 test "each document has its own steps, newest first" {
   var history = Edits.new()
@@ -36,4 +36,14 @@ test "an action that changed nothing leaves no step" {
   first = act(edit history, "type", "a")
   expect act(edit history, "rename", "") != first
   expect outline(history.steps("a")) == "type:a"
+}
+
+test "a copy of a history has its own steps and its own ids" {
+  var original = Edits.new()
+  make(edit original, "Rename", "a1 b1")
+  var copied = copy original
+  expect undo_in(edit copied, "a") == "a=a1 b=b1"
+  expect Int(make(edit copied, "Edit", "a2")) == 2
+  expect Int(make(edit original, "Type", "b2")) == 2
+  expect undo_in(edit original, "a") == "a=a1 b=b2,b1"
 }

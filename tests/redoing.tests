@@ -111,6 +111,21 @@ test "a plan to undo runs again after a redo, whose own plan is then stale" {
   expect history.undo(first, reverted) == "a=a1"
 }
 
+data DiskFull {}
+
+test "a plan whose function failed has still run, and runs again once its steps are redone" {
+  var history = Edits.new()
+  make(edit history, "Rename", "a1 b1")
+  make(edit history, "Type", "b2")
+  first = plan(history, "a")
+  expect history.undo(first, _ => { fail DiskFull {} }) fails DiskFull {}
+  expect history.latest("a") is none and history.latest("b") is none
+  expect history.refusal(first) == :stale
+  expect redo_in(edit history, "b") == "a=a1 b=b1"
+  expect redo_in(edit history, "b") == "b=b2"
+  expect history.undo(first, reverted) == "a=a1 b=b2,b1"
+}
+
 test "a split step's pieces are redone separately" {
   var history = Edits.new()
   history.split(make(edit history, "Format", "b1 a1"))
