@@ -17,7 +17,10 @@ pub data Step<Doc: Key + Copy + Owned> {
   action: ActionId,
   label: Frozen<Text>,  // A plan may have thousands of pieces of one step, which share this.
   documents: List<Doc>,
-  forgotten: List<Doc> = [],  // It touched these too, but has lost them for good.
+
+  // The documents that it has lost for good, in the order that it lost them. Each was either
+  // forgotten, or recorded in while the step was undone.
+  forgotten: List<Doc> = [],
   joined: Size = 0,  // How many changes have joined it, so that a plan made before one is stale.
 }
 
@@ -74,7 +77,7 @@ type Entry<Change: Owned> {
 
 // Ties a shared step's entries together, by saying where it is in each document's stack. A stack
 // only changes at its end, so an entry never moves.
-type Link<Doc: Key + Copy + Owned> { positions: Map<Doc, Size>, forgotten: List<Doc> = [] }
+type Link<Doc: Key + Copy + Owned> { positions: Map<Doc, Size>, lost: List<Doc> = [] }
 
 pub type History<Doc: Key + Copy + Owned, Change: Owned> {
   stacks: Map<Doc, List<Entry<Change>>>,  // Each has its oldest entry first, done or undone.
@@ -91,7 +94,7 @@ pub type History<Doc: Key + Copy + Owned, Change: Owned> {
   claim every document, kept in @cursors { kept <= list_at(@stacks, document).size }
   claim links_are_whole(@links, @cursors)
   claim every _, link in @links { not link.positions.is_empty() }
-  claim every _, link in @links { link.positions.size + link.forgotten.size > 1 }
+  claim every _, link in @links { link.positions.size + link.lost.size > 1 }
 
 pub fn History.new() -> History<Doc, Change> {
   claim result.stacks.is_empty() and result.links.is_empty() and result.closed.is_empty()
@@ -112,7 +115,7 @@ pub fn History.record(
     (old self).records(self, result, label, other, [(document, old change)])
   }
 
-  claim (old self).unlinks_undone(self, document)
+  claim (old self).loses_just_dropped(self) and not @links.has(result)
 
   if @cursors.get(document) is some(kept) { @truncate(document, kept) }
   action = @next_action
@@ -147,7 +150,7 @@ pub fn History.continue_step(
     before.records(self, result, label, other, [(document, old change)])
   }
 
-  claim joins or before.unlinks_undone(self, document)
+  claim joins or (before.loses_just_dropped(self) and not @links.has(result))
 
   if not @can_join(label, document) { return @record(label, document, change) }
   edit stack = @stacks[document]
@@ -184,11 +187,8 @@ pub fn History.record_shared(
     any other in old changes { one.0 != other.0 }
   }
 
-  claim if @links.get(result) is some(link) { link.forgotten.is_empty() }
-
-  // Steps that were undone in these documents lose them, and no other step's sharing changes.
-  claim every other, _ in @links { other == result or (old @links).has(other) }
-  claim every other, was in old @links { (old self).leaves(@links.get(other), was, old changes) }
+  claim if @links.get(result) is some(link) { link.lost.is_empty() }
+  claim (old self).loses_just_dropped(self)
 
   @drop_undone(changes)
   spec cleared = self
@@ -379,8 +379,8 @@ fn History.obstacle(self, direction: Direction, steps: [Step<Doc>]) -> Refusal<D
   claim (result is none) == @is_unblocked(steps)
 
   // This comes first, since the splits may leave fewer documents to reopen.
-  incomplete = steps.filter(step => not step.forgotten.is_empty())
-  if not incomplete.is_empty() { return :must_split(incomplete.map(step => step.action)) }
+  with_lost = steps.filter(step => not step.forgotten.is_empty())
+  if not with_lost.is_empty() { return :must_split(with_lost.map(step => step.action)) }
 
   closed = @closed_in(steps)
   prove if closed.size > 0 { closed.has(closed[0]) }
@@ -509,12 +509,7 @@ pub fn History.forget(edit self, document: Doc) {
         and @is_closed(other) == (old self).is_closed(other))
   }
 
-  // A shared step stays shared in its other documents, and remembers each one that it has lost.
-  claim every action, _ in @links { (old @links).has(action) }
-  claim every action, was in old @links { remembers(@links.get(action), was, document) }
-  claim every action, was in old @links {
-    was.positions.has(document) or identical(@links.get(action), some(was))
-  }
+  claim (old self).loses_just_dropped(self)
 
   @closed.swap_remove(document)
   @truncate(document, 0)
@@ -545,5 +540,5 @@ fn History.step_of(self, document: Doc, entry: Entry<Change>) -> Step<Doc> {
   label = entry.label
   link = @links.get(action)
     else return Step { action, label, documents: [document], joined: entry.joined }
-  Step { action, label, documents: link.positions.keys(), forgotten: link.forgotten }
+  Step { action, label, documents: link.positions.keys(), forgotten: link.lost }
 }

@@ -117,7 +117,6 @@ fn perform_around(
 
   spec before = history
   perform(edit history, work)
-  :record_shared(_, changes) = work else return
   prove if is_unrelated(work, steps) { is_kept(before, history, steps) } by {
     prove every step in steps {
       every document in step.documents {
@@ -126,17 +125,7 @@ fn perform_around(
       }
     }
 
-    prove every step in steps {
-      if before.links.get(step.action) is some(link) {
-        (every document, at in link.positions { not before.drops(changes, document, at) })
-          and step.documents.has(link.positions.key_at(0))
-          and not before.drops(changes, link.positions.key_at(0), link.positions.value_at(0))
-      }
-    }
-
-    prove every step in steps {
-      identical(history.links.get(step.action), before.links.get(step.action))
-    }
+    if work is not :split(_) { links_are_kept(before, history, steps) }
   }
 }
 

@@ -8,16 +8,12 @@ fn History.drop_undone(edit self, changes: [(Doc, Change)]) {
 
   claim identical(@closed, before.closed) and @next_action == before.next_action
   claim every document: Doc { before.is_cleared(self, changes, document) }
-  claim every action, _ in @links { before.links.has(action) }
-  claim every action, was in before.links { before.leaves(@links.get(action), was, changes) }
+  claim before.loses_just_dropped(self)
 
   for done, made in changes {
     invariant identical(@closed, before.closed) and @next_action == before.next_action
     invariant every document: Doc { before.is_cleared(self, changes[..done], document) }
-    invariant every action, _ in @links { before.links.has(action) }
-    invariant every action, was in before.links {
-      before.leaves(@links.get(action), was, changes[..done])
-    }
+    invariant before.loses_just_dropped(self)
 
     spec so_far = self
     if @cursors.get(made.0) is some(kept) { @truncate(made.0, kept) }
@@ -26,19 +22,7 @@ fn History.drop_undone(edit self, changes: [(Doc, Change)]) {
         == (document == made.0 or is_changed(changes[..done], document))
     }
 
-    prove every action, was in before.links {
-      before.leaves(@links.get(action), was, changes[..done + 1])
-    } by {
-      loses_one_more(
-        before,
-        was,
-        so_far.links.get(action),
-        @links.get(action),
-        changes[..done],
-        changes[..done + 1],
-        made.0,
-      )
-    }
+    proof losses_add_up(before, so_far, self)
   }
 }
 
@@ -56,14 +40,7 @@ fn History.truncate(edit self, document: Doc, kept: Size) {
         and @cursors.get(other) == before.cursors.get(other))
   }
 
-  claim every action, _ in @links { before.links.has(action) }
-  claim every action, was in before.links {
-    if was.positions.get(document) is some(at) and at >= kept {
-      remembers(@links.get(action), was, document)
-    } else {
-      identical(@links.get(action), some(was))
-    }
-  }
+  claim before.loses_just_dropped(self)
 
   @cursors.swap_remove(document)
   edit stack = @stacks.get(document) else return
@@ -71,16 +48,18 @@ fn History.truncate(edit self, document: Doc, kept: Size) {
   for done, entry in dropped {
     invariant every action, _ in @links { before.links.has(action) }
     invariant every action, was in before.links {
-      if was.positions.get(document) is some(at) and kept <= at < kept + done {
-        remembers(@links.get(action), was, document)
-      } else {
-        identical(@links.get(action), some(was))
+      every other, at in was.positions {
+        reaches(@links.get(action), other) != (other == document and kept <= at < kept + done)
       }
+    }
+
+    invariant every action, was in before.links {
+      if @links.get(action) is some(now) { is_left_of(now, was) and not now.positions.is_empty() }
     }
 
     edit link = @links.get(entry.action) else continue
     link.positions.swap_remove(document)
-    link.forgotten.push(document)
+    link.lost.push(document)
     if link.positions.is_empty() { @links.swap_remove(entry.action) }
   }
 

@@ -159,9 +159,7 @@ spec fn History.describes(self, step: Step<Doc>, document: Doc, entry: Entry<Cha
   step.action == entry.action
     and step.label == entry.label
     and if @links.get(entry.action) is some(link) {
-      step.documents == link.positions.keys()
-        and step.forgotten == link.forgotten
-        and step.joined == 0
+      step.documents == link.positions.keys() and step.forgotten == link.lost and step.joined == 0
     } else {
       step.documents == [document] and step.forgotten.is_empty() and step.joined == entry.joined
     }
@@ -279,7 +277,7 @@ spec fn History.is_unblocked(self, steps: [Step<Doc>]) -> Bool {
 }
 
 // These are the actions of the steps that have lost a document, and there's at least one.
-spec fn lists_incomplete<Doc: Key + Copy + Owned>(actions: [ActionId], steps: [Step<Doc>]) -> Bool {
+spec fn lists_with_lost<Doc: Key + Copy + Owned>(actions: [ActionId], steps: [Step<Doc>]) -> Bool {
   actions.size > 0 and every action: ActionId {
     actions.has(action) == any step in steps { step.action == action and step.forgotten.size > 0 }
   }
@@ -304,7 +302,7 @@ spec fn History.is_obstacle(
     none => @is_unblocked(steps)
     some(:stale) => false
     some(:must_split(actions)) =>
-      lists_incomplete(actions, steps) and are_in_turn(direction, actions)
+      lists_with_lost(actions, steps) and are_in_turn(direction, actions)
     some(:closed(documents)) => documents.size > 0
       and @lists_closed(documents, steps)
       and every step in steps { step.forgotten.is_empty() }
@@ -345,7 +343,7 @@ spec fn History.carries_out(
     })
     // A step that has lost a document stays as it is.
     and every _, link in @links {
-      link.forgotten.is_empty() or every document, at in link.positions {
+      link.lost.is_empty() or every document, at in link.positions {
         (at < @cursor(document)) == (at < after.cursor(document))
       }
     }
@@ -440,17 +438,6 @@ spec fn History.records(
       == @cursor(document) + if is_changed(changes, document) { 1 } else { 0 }
 }
 
-// A step that was undone in this document has lost it, and no other step's sharing has changed.
-spec fn History.unlinks_undone(self, after: History<Doc, Change>, document: Doc) -> Bool {
-  (every action, _ in after.links { @links.has(action) }) and every action, was in @links {
-    if was.positions.get(document) is some(at) and at >= @cursor(document) {
-      remembers(after.links.get(action), was, document)
-    } else {
-      identical(after.links.get(action), some(was))
-    }
-  }
-}
-
 // The document's next step to undo is local and has this label, and there's nothing to redo.
 spec fn History.is_joinable(self, label: Str, document: Doc) -> Bool {
   entry = @stack(document).get(@next(:undo, document)) else return false
@@ -483,27 +470,6 @@ spec fn is_joined<Change: Owned>(was: Entry<Change>, now: Entry<Change>, change:
     and identical(now.changes[was.changes.size], change)
 }
 
-// Whether recording these changes drops the entry at this position.
-spec fn History.drops(self, changes: [(Doc, Change)], document: Doc, at: Int) -> Bool {
-  is_changed(changes, document) and at >= @cursor(document)
-}
-
-// What's left of a link once these changes are recorded. It loses just the documents where its
-// entry is dropped, and remembers them.
-spec fn History.leaves(self, now: Link<Doc>?, was: Link<Doc>, changes: [(Doc, Change)]) -> Bool {
-  link = now else return every document, at in was.positions { @drops(changes, document, at) }
-  (identical(link, was) or any document, at in was.positions { @drops(changes, document, at) })
-    and (every document, at in link.positions { was.positions.get(document) == at })
-    and (every document, at in was.positions {
-      link.positions.has(document) != @drops(changes, document, at)
-    })
-    and every document: Doc {
-      link.forgotten.has(document)
-        == (was.forgotten.has(document)
-          or (was.positions.has(document) and not link.positions.has(document)))
-    }
-}
-
 // The stack gained one entry, which has the label, and all the changes to this document in their
 // order. If there are none, it stayed the same.
 spec fn is_recorded<Doc: Key + Copy + Owned, Change: Owned>(
@@ -524,16 +490,37 @@ spec fn is_recorded<Doc: Key + Copy + Owned, Change: Owned>(
     and every at, made in mine { identical(after[before.size].changes[at], made.1) }
 }
 
-// What's left of a link once it loses a document. It only goes if it had no other document.
-spec fn remembers<Doc: Key + Copy + Owned>(now: Link<Doc>?, was: Link<Doc>, document: Doc) -> Bool {
-  link = now
-    else return was.positions.has(document)
-      and every other, _ in was.positions { other == document }
-  not link.positions.is_empty()
-    and not link.positions.has(document)
-    and (every other: Doc {
-      other == document or link.positions.get(other) == was.positions.get(other)
+// A shared step loses a document exactly when its entry there is dropped, and stays shared in the
+// rest. No other step becomes shared, unless it's a new one.
+spec fn History.loses_just_dropped(self, after: History<Doc, Change>) -> Bool {
+  (every action, _ in after.links { @links.has(action) or action == @next_action })
+    and (every action, was in @links {
+      every document, at in was.positions {
+        reaches(after.links.get(action), document) == after.has_entry(action, document, at)
+      }
     })
-    and link.forgotten
-      == if was.positions.has(document) { was.forgotten + [document] } else { was.forgotten }
+    and every action, was in @links {
+      if after.links.get(action) is some(now) { is_left_of(now, was) }
+    }
+}
+
+spec fn History.has_entry(self, action: ActionId, document: Doc, at: Int) -> Bool {
+  @stack(document).get(at) is some(entry) and entry.action == action
+}
+
+spec fn reaches<Doc: Key + Copy + Owned>(link: Link<Doc>?, document: Doc) -> Bool {
+  link is some(found) and found.positions.has(document)
+}
+
+// The link is as it was, except that each document that has left it is added once to those that it
+// has lost.
+spec fn is_left_of<Doc: Key + Copy + Owned>(now: Link<Doc>, was: Link<Doc>) -> Bool {
+  (identical(now, was) or any document, _ in was.positions { not now.positions.has(document) })
+    and (every document, at in now.positions { was.positions.get(document) == at })
+    and was.lost.is_prefix_of(now.lost)
+    and has_no_repeats(now.lost[was.lost.size..])
+    and every document: Doc {
+      now.lost[was.lost.size..].has(document)
+        == (was.positions.has(document) and not now.positions.has(document))
+    }
 }

@@ -26,7 +26,7 @@ fn History.are_enough(self, direction: Direction, document: Doc, steps: [Step<Do
 // Whether a step that's still shared names as many documents as it has, and as it has lost.
 fn History.is_full_width(self, step: Step<Doc>) -> Bool {
   link = @links.get(step.action) else return true
-  step.documents.size == link.positions.size and step.forgotten.size == link.forgotten.size
+  step.documents.size == link.positions.size and step.forgotten.size == link.lost.size
 }
 
 // Takes the cut past a step in each of its documents, or returns false if it isn't next in one.

@@ -1,29 +1,37 @@
-// A lemma for the proof that recording drops just what was undone in its documents.
+// Lemmas for the proof that a shared step loses just the documents where it's dropped.
 
 part of crossundo
 
-// What's left of a link is still right once one more document has dropped its undone entries.
-proof fn loses_one_more<Doc: Key + Copy + Owned, Change: Owned>(
-  history: History<Doc, Change>,
-  was: Link<Doc>,
-  so_far: Link<Doc>?,
-  now: Link<Doc>?,
-  changes: [(Doc, Change)],
-  more: [(Doc, Change)],
-  document: Doc,
+// The rule holds of two calls together if it holds of each.
+proof fn losses_add_up<Doc: Key + Copy + Owned, Change: Owned>(
+  first: History<Doc, Change>,
+  second: History<Doc, Change>,
+  third: History<Doc, Change>,
 ) {
-  require history.leaves(so_far, was, changes)
-  require every other: Doc {
-    is_changed(more, other) == (other == document or is_changed(changes, other))
-  }
+  require first.loses_just_dropped(second), second.loses_just_dropped(third)
+  require second.next_action == first.next_action
+  require every document: Doc { third.stack(document).is_prefix_of(second.stack(document)) }
+  claim first.loses_just_dropped(third)
 
-  require if so_far is some(link)
-      and link.positions.get(document) is some(at)
-      and at >= history.cursor(document) {
-    remembers(now, link, document)
-  } else {
-    identical(now, so_far)
+  prove every action, was in first.links {
+    if third.links.get(action) is some(now) { is_left_of(now, was) }
+  } by {
+    if second.links.get(action) is some(between) and third.links.get(action) is some(now) {
+      is_still_left_of(now, between, was)
+    }
   }
+}
 
-  claim history.leaves(now, was, more)
+proof fn is_still_left_of<Doc: Key + Copy + Owned>(
+  now: Link<Doc>,
+  between: Link<Doc>,
+  was: Link<Doc>,
+) {
+  require is_left_of(now, between), is_left_of(between, was)
+  claim is_left_of(now, was)
+
+  (earlier, later) = (between.lost[was.lost.size..], now.lost[between.lost.size..])
+  prove now.lost[was.lost.size..] == earlier + later
+  prove every document in earlier { not later.has(document) }
+  prove has_no_repeats(earlier + later)
 }

@@ -215,7 +215,7 @@ proof fn cut_is_unblocked<Doc: Key + Copy + Owned, Change: Owned>(
   require history.is_unblocked(steps)
   claim every document, _ in cut { not history.closed.has(document) }
   claim every _, link in history.links {
-    link.forgotten.is_empty()
+    link.lost.is_empty()
       or every document, at in link.positions { not history.moves(cut, document, at) }
   }
 
@@ -227,7 +227,7 @@ proof fn cut_is_unblocked<Doc: Key + Copy + Owned, Change: Owned>(
   }
 }
 
-// The cut for an approved plan moves just its steps, and nothing that's closed or incomplete.
+// The cut for an approved plan moves just its steps, and none that's blocked.
 proof fn cut_is_approved<Doc: Key + Copy + Owned, Change: Owned>(
   history: History<Doc, Change>,
   direction: Direction,
@@ -249,7 +249,7 @@ proof fn cut_is_approved<Doc: Key + Copy + Owned, Change: Owned>(
   }
 
   claim every _, link in history.links {
-    link.forgotten.is_empty()
+    link.lost.is_empty()
       or every document, at in link.positions { not history.moves(cut, document, at) }
   }
 

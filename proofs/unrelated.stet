@@ -47,6 +47,33 @@ spec fn is_within<Doc: Key + Copy + Owned>(
   }
 }
 
+// A step loses no document while all of its documents' stacks stay as they are.
+proof fn links_are_kept<Doc: Key + Copy + Owned, Change: Owned>(
+  before: History<Doc, Change>,
+  after: History<Doc, Change>,
+  steps: [Step<Doc>],
+) {
+  require before.loses_just_dropped(after)
+  require every step in steps { step.action < before.next_action }
+  require every step in steps {
+    if before.links.get(step.action) is some(link) {
+      every document, _ in link.positions {
+        identical(after.stack(document), before.stack(document))
+      }
+    }
+  }
+
+  claim every step in steps {
+    identical(after.links.get(step.action), before.links.get(step.action))
+  }
+
+  prove every step in steps {
+    if before.links.get(step.action) is some(link) {
+      reaches(after.links.get(step.action), link.positions.key_at(0))
+    }
+  }
+}
+
 proof fn request_is_touched<Doc: Key + Copy + Owned, Change: Owned>(
   history: History<Doc, Change>,
   direction: Direction,

@@ -123,7 +123,7 @@ proof fn step_is_next<Doc: Key + Copy + Owned, Change: Owned>(
   claim history.is_next(direction, cut, steps[done])
   claim if history.links.get(steps[done].action) is some(link) {
     steps[done].documents.size == link.positions.size
-      and steps[done].forgotten.size == link.forgotten.size
+      and steps[done].forgotten.size == link.lost.size
   }
 
   step = steps[done]

@@ -18,7 +18,7 @@ data ModelStep {
   action: ActionId,
   label: Text,
   changes: List<(Int, Int)>,
-  forgotten: List<Int> = [],
+  lost: List<Int> = [],
   joined: Int = 0,
   undone_at: Int? = none,  // While it's undone, this says how many steps were undone before it.
 }
@@ -29,13 +29,13 @@ fn ModelStep.touches(self, document: Int) -> Bool { @documents().has(document) }
 
 fn ModelStep.is_done(self) -> Bool { @undone_at is none }
 
-fn ModelStep.is_local(self) -> Bool { @documents().size + @forgotten.size == 1 }
+fn ModelStep.is_local(self) -> Bool { @documents().size + @lost.size == 1 }
 
 fn ModelStep.summary(self) -> Summary {
-  (@action, @label, @documents().sorted(), @forgotten.sorted(), @joined)
+  (@action, @label, @documents().sorted(), @lost.sorted(), @joined)
 }
 
-// A step's action, label, documents, forgotten documents and count of changes that joined it.
+// A step's action, label, documents, lost documents and count of changes that joined it.
 type Summary = (ActionId, Text, List<Int>, List<Int>, Int)
 
 fn summaries(steps: [Step<Int>]) -> List<Summary> {
@@ -118,7 +118,7 @@ fn Model.split(edit self, action: ActionId) -> Bool {
   whole = @steps.remove(at)
   for document in whole.documents() {
     changes = whole.changes.filter(change => change.0 == document)
-    @steps.insert(at, ModelStep { ..whole, changes, forgotten: [] })
+    @steps.insert(at, ModelStep { ..whole, changes, lost: [] })
   }
 
   true
@@ -133,7 +133,7 @@ fn Model.forget(edit self, document: Int) {
 fn Model.drop(edit self, document: Int, is_dropped: fn(ModelStep) -> Bool) {
   for edit step in @steps {
     if not step.touches(document) or not is_dropped(step) { continue }
-    step.forgotten.push(document)
+    step.lost.push(document)
     step.changes.retain(change => change.0 != document)
   }
 
@@ -334,8 +334,8 @@ fn Session.propose_redo(self, document: Int) -> RedoProposal? {
 // Takes the steps that were approved, in their plan's order, and those of the same request now.
 fn Model.refusal(self, steps: [ModelStep], now: [ModelStep]) -> Refusal<Int>? {
   if now.size != steps.size or now.any(step => not has_step(steps, step)) { return :stale }
-  incomplete = steps.filter(step => step.forgotten.size > 0).map(step => step.action)
-  if incomplete.size > 0 { return :must_split(incomplete) }
+  with_lost = steps.filter(step => step.lost.size > 0).map(step => step.action)
+  if with_lost.size > 0 { return :must_split(with_lost) }
   closed = @closed.keys().filter(document => steps.any(step => step.touches(document)))
   if closed.size > 0 { :closed(closed.sorted()) } else { none }
 }
