@@ -6,7 +6,9 @@
 
 pub module
 
-part planning, waiting, moving, removing, rules, laws
+part planning, waiting, moving, removing, laws
+part terms/history, terms/steps, terms/cuts, terms/plans, terms/refusals, terms/moving
+part terms/recording, terms/continuing, terms/losing
 part proofs/dropping, proofs/plans, proofs/unrelated, proofs/walking
 
 // Identifies one thing that the user did. Later actions have greater ids, and none is reused.
