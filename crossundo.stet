@@ -88,7 +88,7 @@ pub type History<Doc: Key + Copy + Owned, Change: Owned> {
   closed: Set<Doc>,
   next_action: ActionId,
 }
-  claim is_in_order(@stacks, @next_action)
+  claim stacks_are_in_order(@stacks, @next_action)
   claim every action, _ in @links { action < @next_action }
   claim links_find_entries(@links, @stacks)
   claim links_miss_nothing(@links, @stacks)
@@ -215,7 +215,7 @@ pub fn History.record_shared(
       any made in old changes { made.0 == other }
     }
 
-    invariant is_in_order(@stacks, @next_action) and entries_agree(@stacks)
+    invariant stacks_are_in_order(@stacks, @next_action) and entries_agree(@stacks)
     invariant links_find_entries(@links, @stacks) and links_miss_nothing(@links, @stacks)
     invariant every other, at in positions {
       @stacks.get(other) is some(entries)

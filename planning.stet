@@ -128,12 +128,10 @@ fn goes_first<Doc: Key + Copy + Owned>(
 // Returns the steps that a cut moves, newest first for an undo and oldest first for a redo.
 fn History.steps_in(self, direction: Direction, cut: Map<Doc, Size>) -> List<Step<Doc>> {
   proved require @is_inside(direction, cut)
-  claim every document, kept in cut {
-    @lists_range(result, document, @low(document, kept), @high(document, kept))
-  }
+  claim every document, kept in cut { @lists_up_to(result, document, kept) }
 
   claim every step in result { @is_step_in(cut, step) }
-  claim is_by_age(direction, result) and @is_in_turn(direction, result)
+  claim @is_in_plan_order(direction, result)
   claim has_no_repeats(result)
 
   var places = @places_in(direction, cut), steps = List<Step<Doc>>()

@@ -1,4 +1,4 @@
-// Terms and lemmas that only the proofs about plans need.
+// Terms and lemmas for the proofs about plans. No pub function's claim rests on these terms.
 
 part of crossundo
 
@@ -38,10 +38,6 @@ spec fn History.is_no_later(
 spec fn History.low(self, document: Doc, kept: Int) -> Int { min(kept, @cursor(document)) }
 
 spec fn History.high(self, document: Doc, kept: Int) -> Int { max(kept, @cursor(document)) }
-
-spec fn History.lists_range(self, steps: [Step<Doc>], document: Doc, start: Int, end: Int) -> Bool {
-  every at in start..end { @lists(steps, document, at) }
-}
 
 spec fn History.is_place_in(self, cut: Map<Doc, Size>, place: Place<Doc>) -> Bool {
   @moves(cut, place.document, place.at)
@@ -85,6 +81,13 @@ spec fn History.is_step_in(self, cut: Map<Doc, Size>, step: Step<Doc>) -> Bool {
   }
 }
 
+// The cut moves the entries of these steps, and no others.
+spec fn History.moves_just(self, cut: Map<Doc, Size>, steps: [Step<Doc>]) -> Bool {
+  every document, stack in @stacks {
+    every at in 0..stack.size { @moves(cut, document, at) == @lists(steps, document, at) }
+  }
+}
+
 // A cut that has to reach an entry has to take those on the way too.
 proof fn steps_are_forced<Doc: Key + Copy + Owned, Change: Owned>(
   history: History<Doc, Change>,
@@ -119,7 +122,7 @@ proof fn requested_is_last<Doc: Key + Copy + Owned, Change: Owned>(
   }
 
   require every step in steps { history.is_step_in(cut, step) }
-  require history.is_inside(direction, cut), history.is_in_turn(direction, steps)
+  require history.is_inside(direction, cut), history.is_in_plan_order(direction, steps)
   claim history.ends_with_request(direction, requested, steps)
 }
 
@@ -164,23 +167,14 @@ proof fn step_is_cut<Doc: Key + Copy + Owned, Change: Owned>(
   claim history.moves(cut, one, one_at) == history.moves(cut, other, other_at)
 }
 
-// The steps that were approved are the ones that the cut moves.
-proof fn plan_matches_cut<Doc: Key + Copy + Owned, Change: Owned>(
+// The same holds for each step of a list.
+proof fn steps_are_cut<Doc: Key + Copy + Owned, Change: Owned>(
   history: History<Doc, Change>,
-  direction: Direction,
-  requested: Doc,
-  steps: [Step<Doc>],
   cut: Map<Doc, Size>,
+  steps: [Step<Doc>],
 ) {
-  require history.is_plan_for(direction, requested, steps)
-  require history.fulfills(direction, requested, cut), history.is_forced(direction, requested, cut)
-  claim every document, stack in history.stacks {
-    every at in 0..stack.size {
-      history.moves(cut, document, at) == history.lists(steps, document, at)
-    }
-  }
-
-  prove every step in steps {
+  require history.is_whole(cut)
+  claim every step in steps {
     every one, one_stack in history.stacks {
       every one_at, one_entry in one_stack {
         every other, other_stack in history.stacks {
@@ -198,6 +192,21 @@ proof fn plan_matches_cut<Doc: Key + Copy + Owned, Change: Owned>(
   }
 }
 
+// The steps that were approved are the ones that the cut moves.
+proof fn plan_matches_cut<Doc: Key + Copy + Owned, Change: Owned>(
+  history: History<Doc, Change>,
+  direction: Direction,
+  requested: Doc,
+  steps: [Step<Doc>],
+  cut: Map<Doc, Size>,
+) {
+  require history.is_plan_for(direction, requested, steps)
+  require history.fulfills(direction, requested, cut), history.is_forced(direction, requested, cut)
+  claim history.moves_just(cut, steps)
+
+  steps_are_cut(history, cut, steps)
+}
+
 // What `refusal` found out about the steps holds for the cut too.
 proof fn cut_is_unblocked<Doc: Key + Copy + Owned, Change: Owned>(
   history: History<Doc, Change>,
@@ -206,11 +215,7 @@ proof fn cut_is_unblocked<Doc: Key + Copy + Owned, Change: Owned>(
   cut: Map<Doc, Size>,
 ) {
   require history.is_inside(direction, cut)
-  require every document, stack in history.stacks {
-    every at in 0..stack.size {
-      history.moves(cut, document, at) == history.lists(steps, document, at)
-    }
-  }
+  require history.moves_just(cut, steps)
 
   require history.is_unblocked(steps)
   claim every document, _ in cut { not history.closed.has(document) }
@@ -238,11 +243,7 @@ proof fn cut_is_approved<Doc: Key + Copy + Owned, Change: Owned>(
   require history.is_plan_for(direction, requested, steps), history.is_unblocked(steps)
   require history.is_inside(direction, cut), history.fulfills(direction, requested, cut)
   require history.is_forced(direction, requested, cut)
-  claim every document, stack in history.stacks {
-    every at in 0..stack.size {
-      history.moves(cut, document, at) == history.lists(steps, document, at)
-    }
-  }
+  claim history.moves_just(cut, steps)
 
   claim every document, _ in cut {
     touches(steps, document) and not history.closed.has(document)

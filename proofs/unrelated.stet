@@ -138,9 +138,7 @@ proof fn cut_is_kept<Doc: Key + Copy + Owned, Change: Owned>(
   claim agree_in(before, after, cut) and agree_in(after, before, cut)
 
   plan_matches_cut(before, direction, requested, steps, cut)
-  prove every document, kept in cut {
-    before.lists_range(steps, document, before.low(document, kept), before.high(document, kept))
-  }
+  prove every document, kept in cut { before.lists_up_to(steps, document, kept) }
 
   cut_is_touched(before, direction, steps, cut)
 }
@@ -206,9 +204,7 @@ proof fn steps_carry_over<Doc: Key + Copy + Owned, Change: Owned>(
     }
   }
 
-  prove every document, kept in cut {
-    other.lists_range(other_steps, document, other.low(document, kept), other.high(document, kept))
-  }
+  prove every document, kept in cut { other.lists_up_to(other_steps, document, kept) }
 }
 
 proof fn order_is_kept<Doc: Key + Copy + Owned, Change: Owned>(
@@ -220,8 +216,8 @@ proof fn order_is_kept<Doc: Key + Copy + Owned, Change: Owned>(
   steps_after: [Step<Doc>],
 ) {
   require every step in steps { before.is_forced_step(direction, requested, step) }
-  require before.is_in_turn(direction, steps),
-    after.is_in_turn(direction, steps_after),
+  require before.is_in_plan_order(direction, steps),
+    after.is_in_plan_order(direction, steps_after),
     is_kept(before, after, steps)
   require every step in steps { steps_after.has(step) }
   require every step in steps_after { steps.has(step) }

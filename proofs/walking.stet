@@ -19,9 +19,7 @@ spec fn History.is_past(
   cut: Map<Doc, Size>,
   steps: [Step<Doc>],
 ) -> Bool {
-  @is_inside(direction, cut) and every document, stack in @stacks {
-    every at in 0..stack.size { @moves(cut, document, at) == @lists(steps, document, at) }
-  }
+  @is_inside(direction, cut) and @moves_just(cut, steps)
 }
 
 // The step is the first that's beyond the cut in each of its documents.
@@ -58,28 +56,11 @@ proof fn cut_skips_nothing<Doc: Key + Copy + Owned, Change: Owned>(
 ) {
   require history.is_inside(direction, cut), history.is_whole(cut)
   require every step in steps { history.is_step_in(cut, step) }
-  require every document, kept in cut {
-    history.lists_range(steps, document, history.low(document, kept), history.high(document, kept))
-  }
+  require every document, kept in cut { history.lists_up_to(steps, document, kept) }
 
   claim history.skips_nothing(direction, steps)
 
-  prove every step in steps {
-    every one, one_stack in history.stacks {
-      every one_at, one_entry in one_stack {
-        every other, other_stack in history.stacks {
-          every other_at, other_entry in other_stack {
-            if history.describes(step, one, one_entry)
-                and history.describes(step, other, other_entry) {
-              history.moves(cut, one, one_at) == history.moves(cut, other, other_at)
-            }
-          }
-        }
-      }
-    }
-  } by {
-    step_is_cut(history, cut, step, one, one_at, other, other_at)
-  }
+  steps_are_cut(history, cut, steps)
 
   prove every document, stack in history.stacks {
     every at in 0..stack.size {
@@ -100,7 +81,7 @@ proof fn entry_is_next<Doc: Key + Copy + Owned, Change: Owned>(
 ) {
   require done < steps.size, 0 <= at < history.stack(document).size
   require history.describes(steps[done], document, history.stack(document)[at])
-  require history.is_in_turn(direction, steps), has_no_repeats(steps)
+  require history.is_in_plan_order(direction, steps), has_no_repeats(steps)
   require history.skips_nothing(direction, steps), history.is_past(direction, cut, steps[..done])
   claim at == history.next_in(direction, cut, document)
 

@@ -22,7 +22,7 @@ spec fn list_at<Doc: Key + Copy + Owned, Item: Owned>(
 }
 
 // Each stack is in the order that its steps were recorded in.
-spec fn is_in_order<Doc: Key + Copy + Owned, Change: Owned>(
+spec fn stacks_are_in_order<Doc: Key + Copy + Owned, Change: Owned>(
   stacks: Map<Doc, List<Entry<Change>>>,
   next_action: ActionId,
 ) -> Bool {

@@ -2,15 +2,14 @@
 
 part of crossundo
 
-// These are the steps that the request forces, all of them and no others, each once.
+// These are the steps that the request forces, all of them and no others, each once and in order.
 spec fn History.is_plan_for(
   self,
   direction: Direction,
   requested: Doc,
   steps: [Step<Doc>],
 ) -> Bool {
-  is_by_age(direction, steps)
-    and @is_in_turn(direction, steps)
+  @is_in_plan_order(direction, steps)
     and has_no_repeats(steps)
     and @ends_with_request(direction, requested, steps)
     and (every step in steps { @is_forced_step(direction, requested, step) })
@@ -47,13 +46,8 @@ spec fn History.ends_with_request(
     and @describes(step, requested, entry)
 }
 
-spec fn is_by_age<Doc: Key + Copy + Owned>(direction: Direction, steps: [Step<Doc>]) -> Bool {
-  every at in 1..steps.size {
-    not is_sooner(direction, steps[at].action, steps[at - 1].action)
-  }
-}
-
-spec fn History.is_in_turn(self, direction: Direction, steps: [Step<Doc>]) -> Bool {
+// The steps are newest first for an undo and oldest first for a redo, with no ties.
+spec fn History.is_in_plan_order(self, direction: Direction, steps: [Step<Doc>]) -> Bool {
   every later in 0..steps.size {
     every earlier in 0..later { @comes_before(direction, steps[earlier], steps[later]) }
   }
@@ -87,9 +81,15 @@ spec fn History.skips_nothing(self, direction: Direction, steps: [Step<Doc>]) ->
   every document, stack in @stacks {
     every at in 0..stack.size {
       if @lists(steps, document, at) {
-        @can_move(direction, document, at)
-          and @lists_range(steps, document, @low(document, at), @high(document, at))
+        @can_move(direction, document, at) and @lists_up_to(steps, document, at)
       }
     }
+  }
+}
+
+// The steps include every entry that a document's cursor passes on its way to this position.
+spec fn History.lists_up_to(self, steps: [Step<Doc>], document: Doc, position: Int) -> Bool {
+  every at in min(position, @cursor(document))..max(position, @cursor(document)) {
+    @lists(steps, document, at)
   }
 }

@@ -13,8 +13,7 @@ spec fn History.is_obstacle(
   match refusal {
     none => @is_unblocked(steps)
     some(:stale) => false
-    some(:must_split(actions)) =>
-      lists_with_lost(actions, steps) and are_in_turn(direction, actions)
+    some(:must_split(actions)) => actions.size > 0 and lists_must_split(direction, actions, steps)
     some(:closed(documents)) => documents.size > 0
       and @lists_closed(documents, steps)
       and every step in steps { step.forgotten.is_empty() }
@@ -28,18 +27,19 @@ spec fn History.is_unblocked(self, steps: [Step<Doc>]) -> Bool {
   }
 }
 
-// These are the actions of the steps that have lost a document, and there's at least one.
-spec fn lists_with_lost<Doc: Key + Copy + Owned>(actions: [ActionId], steps: [Step<Doc>]) -> Bool {
-  actions.size > 0 and every action: ActionId {
+// These are the actions of the steps that have lost a document. They're in the plan's order, and
+// none is repeated, since splitting one twice would fail.
+spec fn lists_must_split<Doc: Key + Copy + Owned>(
+  direction: Direction,
+  actions: [ActionId],
+  steps: [Step<Doc>],
+) -> Bool {
+  (every action: ActionId {
     actions.has(action) == any step in steps { step.action == action and step.forgotten.size > 0 }
-  }
-}
-
-// The actions are in the plan's order, and none is repeated, since splitting one twice would fail.
-spec fn are_in_turn(direction: Direction, actions: [ActionId]) -> Bool {
-  every later in 0..actions.size {
-    every earlier in 0..later { is_sooner(direction, actions[earlier], actions[later]) }
-  }
+  })
+    and every later in 0..actions.size {
+      every earlier in 0..later { is_sooner(direction, actions[earlier], actions[later]) }
+    }
 }
 
 // These are the closed documents that the steps touch, each once.
