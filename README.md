@@ -110,4 +110,4 @@ The typing is in the rename's way, so it's undone first, and the paste is left a
   - Their documents are named by `Text`, `Text?`, `Int`, a `distinct u64`, `List<Text>`, `List<u8>`, `[u8; 16]`, a tuple, a variant and two records.
   - Their changes are `Text`, `Frozen<Text>`, `Int`, `Int?`, `List<Text>`, `List<u8>`, `Map<Text, F64>`, a tuple, a recursive variant, a `unique` record, two with a `cleanup`, and a record that holds an open `io.File`.
 - That the memory of a history, and of a plan, is in proportion to what was recorded.
-- The speed. [test/large.stet](test/large.stet) runs twelve shapes of history with 500,000 steps, documents or changes, or more. One is a run of 1,000,000 changes. Two more refuse a stale plan after each of 200,000 steps. It would catch quadratic time, but not a small slowdown. [tests/waiting.tests](tests/waiting.tests) limits the memory that a refusal takes, for each way that a new plan can be large.
+- The speed. [test/large.stet](test/large.stet) runs twelve shapes of history with 500,000 steps, documents or changes, or more. One is a run of 1,000,000 changes. Two more refuse a stale plan after each of 200,000 steps. It would catch quadratic time, but not a small slowdown. [tests/refusing.tests](tests/refusing.tests) limits the memory that a refusal takes, for each way that a new plan can be large.

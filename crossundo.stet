@@ -3,13 +3,16 @@
 // A Doc is whatever names a document in your program, and a Change is whatever you need to revert
 // one edit and to apply it again. The package only stores changes and lends them back, so a change
 // is dropped just when it leaves the history.
+//
+// This file has the types and every pub call. Their helpers are in the parts beside it, the terms
+// of their claims are in terms/, and the lemmas are in proofs/.
 
 pub module
 
-part planning, waiting, moving, removing, laws
+part stacks, recording, removing, planning, refusing, moving, laws
 part terms/history, terms/steps, terms/cuts, terms/plans, terms/refusals, terms/moving
 part terms/recording, terms/continuing, terms/losing
-part proofs/dropping, proofs/plans, proofs/unrelated, proofs/walking
+part proofs/dropping, proofs/plans, proofs/refusing, proofs/unrelated
 
 // Identifies one thing that the user did. Later actions have greater ids, and none is reused.
 pub type ActionId = distinct Int
@@ -160,14 +163,6 @@ pub fn History.continue_step(
   entry.changes.push(change)
   entry.joined += 1
   entry.action
-}
-
-fn History.can_join(self, label: Str, document: Doc) -> Bool {
-  claim result == @is_joinable(label, document)
-
-  stack = @entries(document)
-  last = stack.last() else return false
-  @done_count(document) == stack.size and not @links.has(last.action) and last.label.value == label
 }
 
 // Records one step that made all of these changes, in this order. A document may have several. If
@@ -345,9 +340,7 @@ pub fn History.refusal(self, plan: Plan<Doc>) -> Refusal<Doc>? {
   claim (result is some(:stale)) == (@plan_undo(plan.document) != plan)
   claim result is some(:stale) or @is_obstacle(:undo, result, plan.steps)
 
-  // Planning again lets a plan outlive edits that don't affect it. It only costs as much as the
-  // plan that's held once that's known to be enough.
-  if not @are_enough(:undo, plan.document, plan.steps) { return :stale }
+  if not @includes_all_forced(:undo, plan.document, plan.steps) { return :stale }
   if @plan_undo(plan.document) != plan { return :stale }
   @obstacle(:undo, plan.steps)
 }
@@ -363,53 +356,9 @@ pub fn History.redo_refusal(self, plan: RedoPlan<Doc>) -> Refusal<Doc>? {
   claim (result is some(:stale)) == (@plan_redo(plan.document) != plan)
   claim result is some(:stale) or @is_obstacle(:redo, result, plan.steps)
 
-  if not @are_enough(:redo, plan.document, plan.steps) { return :stale }
+  if not @includes_all_forced(:redo, plan.document, plan.steps) { return :stale }
   if @plan_redo(plan.document) != plan { return :stale }
   @obstacle(:redo, plan.steps)
-}
-
-// Says what holds back a plan that isn't stale. Only the claims need to know its direction.
-fn History.obstacle(self, direction: Direction, steps: [Step<Doc>]) -> Refusal<Doc>? {
-  // Only the pieces of a split step have the same action, and a piece has lost no document.
-  proved require every later, one in steps {
-    every earlier in 0..later {
-      one.forgotten.is_empty() or is_sooner(direction, steps[earlier].action, one.action)
-    }
-  }
-
-  claim @is_obstacle(direction, result, steps)
-  claim (result is none) == @is_unblocked(steps)
-
-  // This comes first, since the splits may leave fewer documents to reopen.
-  with_lost = steps.filter(step => not step.forgotten.is_empty())
-  if not with_lost.is_empty() { return :must_split(with_lost.map(step => step.action)) }
-
-  closed = @closed_in(steps)
-  prove if closed.size > 0 { closed.has(closed[0]) }
-  if closed.is_empty() { none } else { :closed(closed) }
-}
-
-fn History.closed_in(self, steps: [Step<Doc>]) -> List<Doc> {
-  claim @lists_closed(result, steps)
-
-  var closed = Set<Doc>()
-  for done, step in steps {
-    invariant every other: Doc {
-      closed.has(other) == (@closed.has(other) and touches(steps[..done], other))
-    }
-
-    for at, document in step.documents {
-      invariant every other: Doc {
-        closed.has(other)
-          == (@closed.has(other)
-            and (touches(steps[..done], other) or step.documents[..at].has(other)))
-      }
-
-      if @is_closed(document) { closed.add(document) }
-    }
-  }
-
-  closed.keys()
 }
 
 // Marks an approved plan's steps as undone, and then calls `revert` once with their changes, and
@@ -516,31 +465,4 @@ pub fn History.forget(edit self, document: Doc) {
   @closed.swap_remove(document)
   @truncate(document, 0)
   _ = @stacks.swap_remove(document)
-}
-
-fn id_after(action: ActionId) -> ActionId {
-  ActionId(Int(action).checked_add(1) else panic("no history records 2^63 actions"))
-}
-
-fn History.entries(self, document: Doc) -> [Entry<Change>] {
-  from self
-  claim identical(result, @stack(document))
-
-  if @stacks.get(document) is some(stack) { stack } else { [] }
-}
-
-fn History.done_count(self, document: Doc) -> Size {
-  claim result == @cursor(document) and result <= @stack(document).size
-
-  @cursors.get(document) else @entries(document).size
-}
-
-fn History.step_of(self, document: Doc, entry: Entry<Change>) -> Step<Doc> {
-  claim @describes(result, document, entry)
-
-  action = entry.action
-  label = entry.label
-  link = @links.get(action)
-    else return Step { action, label, documents: [document], joined: entry.joined }
-  Step { action, label, documents: link.positions.keys(), forgotten: link.lost }
 }
