@@ -340,9 +340,8 @@ pub fn History.refusal(self, plan: Plan<Doc>) -> Refusal<Doc>? {
   claim (result is some(:stale)) == (@plan_undo(plan.document) != plan)
   claim result is some(:stale) or @is_obstacle(:undo, result, plan.steps)
 
-  if not @includes_all_forced(:undo, plan.document, plan.steps) { return :stale }
-  if @plan_undo(plan.document) != plan { return :stale }
-  @obstacle(:undo, plan.steps)
+  _ = @cut_to_run(:undo, plan.document, plan.steps) catch refusal { return refusal }
+  none
 }
 
 // Says why `redo` would refuse this plan now, or returns none if it wouldn't. It costs what
@@ -356,9 +355,8 @@ pub fn History.redo_refusal(self, plan: RedoPlan<Doc>) -> Refusal<Doc>? {
   claim (result is some(:stale)) == (@plan_redo(plan.document) != plan)
   claim result is some(:stale) or @is_obstacle(:redo, result, plan.steps)
 
-  if not @includes_all_forced(:redo, plan.document, plan.steps) { return :stale }
-  if @plan_redo(plan.document) != plan { return :stale }
-  @obstacle(:redo, plan.steps)
+  _ = @cut_to_run(:redo, plan.document, plan.steps) catch refusal { return refusal }
+  none
 }
 
 // Marks an approved plan's steps as undone, and then calls `revert` once with their changes, and
@@ -379,11 +377,13 @@ pub fn History.undo<Doc: Key + Copy + Owned, Change: Owned, Answer: Owned, E>(
   claim if refused is none { before.carries_out(self, :undo, plan.steps) }
   claim if refused is none { before.hands_over(self) }
 
-  if @refusal(plan) is some(refusal) { fail refusal }
+  cut = @cut_to_run(:undo, plan.document, plan.steps)
 
   // The cursors move first, so that a caller who fails halfway isn't given the same changes again.
-  starts = @carry_out(:undo, plan.document, plan.steps)
-  hand_over(@changes_since(starts), revert)
+  starts = @carry_out(:undo, cut, plan.steps)
+  changes = @changes_since(starts)
+  prove before.are_passed(self, changes)
+  hand_over(changes, revert)
 }
 
 // Marks an approved plan's steps as done again, and then calls `apply` once with their changes, and
@@ -404,9 +404,11 @@ pub fn History.redo<Doc: Key + Copy + Owned, Change: Owned, Answer: Owned, E>(
   claim if refused is none { before.carries_out(self, :redo, plan.steps) }
   claim if refused is none { before.hands_over(self) }
 
-  if @redo_refusal(plan) is some(refusal) { fail refusal }
-  starts = @carry_out(:redo, plan.document, plan.steps)
-  hand_over(@changes_since(starts), apply)
+  cut = @cut_to_run(:redo, plan.document, plan.steps)
+  starts = @carry_out(:redo, cut, plan.steps)
+  changes = @changes_since(starts)
+  prove before.are_passed(self, changes)
+  hand_over(changes, apply)
 }
 
 // Turns a shared step into one local step in each of its documents, for good. Each keeps the step's

@@ -2,18 +2,18 @@
 
 part of crossundo
 
-// Moves the cursors, and returns where each one that moved was. The steps are the ones that were
-// approved, which only the claims need.
+// Moves the cursors to the cut, and returns where each one that moved was. The steps are the ones
+// that were approved, which only the claims need.
 fn History.carry_out(
   edit self,
   direction: Direction,
-  document: Doc,
+  cut: Map<Doc, Size>,
   steps: [Step<Doc>],
 ) -> Map<Doc, Size> {
-  proved require @has_next(direction, document)
+  proved require @is_inside(direction, cut), @is_whole(cut)
 
-  // As a `proved require`, this would come from `refusal`'s claims, which no guard can rely on.
-  spec is_approved = old (@is_plan_for(direction, document, steps) and @is_unblocked(steps))
+  // As a `proved require`, this would come from `cut_to_run`'s claims, which no guard can rely on.
+  spec is_approved = old (@moves_just(cut, steps) and @is_unblocked(steps))
 
   claim identical(self, History { ..old self, cursors: @cursors })
   claim if is_approved { (old self).carries_out(self, direction, steps) }
@@ -23,8 +23,11 @@ fn History.carry_out(
 
   claim every other, start in result { start == (old self).cursor(other) }
 
-  cut = @cut_for(direction, document)
-  proof if is_approved { cut_is_approved(self, direction, document, steps, cut) }
+  proof if is_approved {
+    cut_is_unblocked(self, direction, steps, cut)
+    cut_is_touched(self, direction, steps, cut)
+  }
+
   starts = @cursors_in(cut)
   @move_to(direction, cut)
   starts

@@ -19,6 +19,7 @@ fn History.steps_for(self, direction: Direction, document: Doc) -> List<Step<Doc
   steps = @steps_in(direction, cut)
   proof steps_are_forced(self, direction, document, steps, cut)
   proof requested_is_last(self, direction, document, steps, cut)
+  proof cut_moves_just(self, direction, steps, cut)
   proof cut_skips_nothing(self, direction, steps, cut)
   steps
 }

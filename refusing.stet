@@ -9,6 +9,30 @@
 
 part of crossundo
 
+// Returns the cut that carries out these steps, or fails with the reason to refuse them.
+fn History.cut_to_run(
+  self,
+  direction: Direction,
+  document: Doc,
+  steps: [Step<Doc>],
+) -> Map<Doc, Size> fails Refusal<Doc> {
+  claim @has_next(direction, document) or fails :stale
+  claim if @has_next(direction, document) and @steps_for(direction, document) returns now {
+    (fails :stale) == (now[..] != steps)
+  }
+
+  claim if fails Refusal(reason) { reason is :stale or @is_obstacle(direction, reason, steps) }
+  claim if succeeds { @is_inside(direction, result) and @is_whole(result) }
+  claim if succeeds { @moves_just(result, steps) and @is_unblocked(steps) }
+
+  if not @includes_all_forced(direction, document, steps) { fail :stale }
+  cut = @cut_for(direction, document)
+  if @steps_in(direction, cut)[..] != steps { fail :stale }
+  if @obstacle(direction, steps) is some(refusal) { fail refusal }
+  proof cut_moves_just(self, direction, steps, cut)
+  cut
+}
+
 // Whether these steps could be taken one after another, each in all of its documents, and would
 // take this document's next step. If so, the request forces none but these, so a new plan is no
 // larger. It only looks at the entries that the steps name.
@@ -21,10 +45,12 @@ fn History.includes_all_forced(
   spec is_right = @is_plan_for(direction, document, steps) and @skips_nothing(direction, steps)
 
   claim if is_right { result }
+  claim if result { @has_next(direction, document) }
 
   var cut = Map<Doc, Size>()
   for done, step in steps {
     invariant if is_right { @is_past(direction, cut, steps[..done]) }
+    invariant every other, _ in cut { @has_next(direction, other) }
 
     spec before = cut
     proof if is_right { step_is_next(self, direction, document, steps, done, cut) }
@@ -56,8 +82,10 @@ fn History.advance_if_next(
   spec is_next = old @is_next(direction, cut, step)
 
   claim if is_next { result and @goes_on(direction, old cut, cut, step.documents) }
+  claim every other, _ in cut { (old cut).has(other) or @has_next(direction, other) }
 
   for done, document in step.documents {
+    invariant every other, _ in cut { (old cut).has(other) or @has_next(direction, other) }
     invariant if is_next { @goes_on(direction, old cut, cut, step.documents[..done]) }
 
     kept = cut.get(document) else @done_count(document)

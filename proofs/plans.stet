@@ -207,7 +207,7 @@ proof fn plan_matches_cut<Doc: Key + Copy + Owned, Change: Owned>(
   steps_are_cut(history, cut, steps)
 }
 
-// What `refusal` found out about the steps holds for the cut too.
+// What `obstacle` found out about the steps holds for the cut too.
 proof fn cut_is_unblocked<Doc: Key + Copy + Owned, Change: Owned>(
   history: History<Doc, Change>,
   direction: Direction,
@@ -232,29 +232,32 @@ proof fn cut_is_unblocked<Doc: Key + Copy + Owned, Change: Owned>(
   }
 }
 
-// The cut for an approved plan moves just its steps, and none that's blocked.
-proof fn cut_is_approved<Doc: Key + Copy + Owned, Change: Owned>(
+// A whole cut moves just the steps that `steps_in` finds in it.
+proof fn cut_moves_just<Doc: Key + Copy + Owned, Change: Owned>(
   history: History<Doc, Change>,
   direction: Direction,
-  requested: Doc,
   steps: [Step<Doc>],
   cut: Map<Doc, Size>,
 ) {
-  require history.is_plan_for(direction, requested, steps), history.is_unblocked(steps)
-  require history.is_inside(direction, cut), history.fulfills(direction, requested, cut)
-  require history.is_forced(direction, requested, cut)
+  require history.is_inside(direction, cut), history.is_whole(cut)
+  require every step in steps { history.is_step_in(cut, step) }
+  require every document, kept in cut { history.lists_up_to(steps, document, kept) }
   claim history.moves_just(cut, steps)
 
-  claim every document, _ in cut {
-    touches(steps, document) and not history.closed.has(document)
+  steps_are_cut(history, cut, steps)
+  prove every document, stack in history.stacks {
+    every at in 0..stack.size {
+      if history.lists(steps, document, at) { history.moves(cut, document, at) }
+    }
   }
+}
 
-  claim every _, link in history.links {
-    link.lost.is_empty()
-      or every document, at in link.positions { not history.moves(cut, document, at) }
-  }
-
-  plan_matches_cut(history, direction, requested, steps, cut)
-  cut_is_unblocked(history, direction, steps, cut)
-  cut_is_touched(history, direction, steps, cut)
+proof fn cut_skips_nothing<Doc: Key + Copy + Owned, Change: Owned>(
+  history: History<Doc, Change>,
+  direction: Direction,
+  steps: [Step<Doc>],
+  cut: Map<Doc, Size>,
+) {
+  require history.is_inside(direction, cut), history.moves_just(cut, steps)
+  claim history.skips_nothing(direction, steps)
 }

@@ -48,27 +48,6 @@ spec fn History.goes_on(
   }
 }
 
-proof fn cut_skips_nothing<Doc: Key + Copy + Owned, Change: Owned>(
-  history: History<Doc, Change>,
-  direction: Direction,
-  steps: [Step<Doc>],
-  cut: Map<Doc, Size>,
-) {
-  require history.is_inside(direction, cut), history.is_whole(cut)
-  require every step in steps { history.is_step_in(cut, step) }
-  require every document, kept in cut { history.lists_up_to(steps, document, kept) }
-
-  claim history.skips_nothing(direction, steps)
-
-  steps_are_cut(history, cut, steps)
-
-  prove every document, stack in history.stacks {
-    every at in 0..stack.size {
-      if history.lists(steps, document, at) { history.moves(cut, document, at) }
-    }
-  }
-}
-
 // Any entry that's nearer to the cursor belongs to a step that's taken sooner, so it's been passed.
 proof fn entry_is_next<Doc: Key + Copy + Owned, Change: Owned>(
   history: History<Doc, Change>,
