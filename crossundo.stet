@@ -96,7 +96,7 @@ pub type History<Doc: Key + Copy + Owned, Change: Owned> {
   claim links_find_entries(@links, @stacks)
   claim links_miss_nothing(@links, @stacks)
   claim entries_agree(@stacks)
-  claim every document, kept in @cursors { kept <= list_at(@stacks, document).size }
+  claim every document, cursor in @cursors { cursor <= list_at(@stacks, document).size }
   claim links_are_whole(@links, @cursors)
   claim every _, link in @links { not link.positions.is_empty() }
   claim every _, link in @links { link.positions.size + link.lost.size > 1 }

@@ -102,7 +102,7 @@ fn History.move_to(edit self, direction: Direction, cut: Map<Doc, Size>) {
     @cursor(document) == (cut.get(document) else (old self).cursor(document))
   }
 
-  for document, kept in cut {
+  for document, stop in cut {
     invariant every other: Doc {
       @cursors.get(other)
         == if cut.has(other) and not _rest.has(other) {
@@ -112,6 +112,6 @@ fn History.move_to(edit self, direction: Direction, cut: Map<Doc, Size>) {
         }
     }
 
-    @cursors[document] = kept
+    @cursors[document] = stop
   }
 }

@@ -1,12 +1,32 @@
 // Finds the steps that an undo or a redo forces.
 //
 // A document's steps are undone and redone in order, so either can be described by a cut, which
-// says how many entries are done in each document afterwards. One that isn't in the cut stays as it
-// is.
+// says where each document's cursor stops: how many of its entries are done afterwards. A document
+// that isn't in the cut stays as it is.
 
 part of crossundo
 
 type Direction = undo | redo
+
+// Returns the position of the entry that a cursor would pass next, which may be off the stack.
+fn Direction.next_entry(self, cursor: Size) -> Int {
+  if self is :undo { cursor - 1 } else { cursor }
+}
+
+// Returns where a cursor is once it has just passed the entry at this position.
+fn Direction.cursor_past(self, at: Size) -> Int {
+  if self is :undo { at } else { at + 1 }
+}
+
+// Whether a cursor has already passed the entry at this position.
+fn Direction.has_passed(self, cursor: Size, at: Size) -> Bool {
+  if self is :undo { cursor <= at } else { cursor > at }
+}
+
+// Returns where a cut leaves a document's cursor.
+fn History.cursor_after(self, cut: Map<Doc, Size>, document: Doc) -> Size {
+  cut.get(document) else @done_count(document)
+}
 
 // Returns the steps of the plan that this request gives, in the order to carry them out.
 fn History.steps_for(self, direction: Direction, document: Doc) -> List<Step<Doc>> {
@@ -32,13 +52,13 @@ fn History.cut_for(self, direction: Direction, document: Doc) -> Map<Doc, Size> 
   claim @is_inside(direction, result)
   claim @fulfills(direction, document, result)
   claim @is_forced(direction, document, result)
-  claim every other, kept in result {
-    @is_no_later(direction, document, other, furthest(direction, kept))
+  claim every other, stop in result {
+    @is_no_later(direction, document, other, furthest(direction, stop))
   }
 
-  next = if direction is :undo { @done_count(document) - 1 } else { @done_count(document) }
+  requested = direction.next_entry(@done_count(document))
   var cut = Map<Doc, Size>(), followed = Set<ActionId>()
-  var pending: List<(Doc, Size)> = [(document, next)]
+  var pending: List<(Doc, Size)> = [(document, requested)]
   while pending.pop() is some((reached, position)) {
     decreases (
       @stacks.entry_list().sum(stack => @left_beyond(direction, cut, stack.key)),
@@ -48,12 +68,12 @@ fn History.cut_for(self, direction: Direction, document: Doc) -> Map<Doc, Size> 
     invariant every place in pending { @can_move(direction, place.0, place.1) }
     invariant @is_forced(direction, document, cut)
     invariant every place in pending { @is_forced_at(direction, document, place.0, place.1) }
-    invariant every other, kept in cut {
-      @is_no_later(direction, document, other, furthest(direction, kept))
+    invariant every other, stop in cut {
+      @is_no_later(direction, document, other, furthest(direction, stop))
     }
 
     invariant every place in pending { @is_no_later(direction, document, place.0, place.1) }
-    invariant @is_covered(cut, pending, document, next)
+    invariant @is_covered(cut, pending, document, requested)
     invariant every action, link in @links {
       if followed.has(action) {
         every other, at in link.positions { @is_covered(cut, pending, other, at) }
@@ -66,15 +86,14 @@ fn History.cut_for(self, direction: Direction, document: Doc) -> Map<Doc, Size> 
       }
     }
 
+    cursor = @cursor_after(cut, reached)
+    if direction.has_passed(cursor, position) { continue }
+    stop = direction.cursor_past(position)
+    cut[reached] = stop
     stack = @entries(reached)
-    kept = cut.get(reached) else @done_count(reached)
-    start: Size = if direction is :undo { position } else { kept }
-    end: Size = if direction is :undo { kept } else { position + 1 }
-    if start >= end { continue }
-    cut[reached] = if direction is :undo { start } else { end }
     spec pending_before = pending
     spec followed_before = followed
-    for at in start..end {
+    for at in min(stop, cursor)..max(stop, cursor) {
       invariant every place in pending_before { pending.has(place) }
       invariant every place in pending { @can_move(direction, place.0, place.1) }
       invariant every place in pending { @is_forced_at(direction, document, place.0, place.1) }
@@ -86,7 +105,7 @@ fn History.cut_for(self, direction: Direction, document: Doc) -> Map<Doc, Size> 
       }
 
       invariant every action in followed_before { followed.has(action) }
-      invariant every seen in start..at {
+      invariant every seen in min(stop, cursor)..at {
         if @links.has(stack[seen].action) { followed.has(stack[seen].action) }
       }
 
@@ -129,7 +148,7 @@ fn goes_first<Doc: Key + Copy + Owned>(
 // Returns the steps that a cut moves, newest first for an undo and oldest first for a redo.
 fn History.steps_in(self, direction: Direction, cut: Map<Doc, Size>) -> List<Step<Doc>> {
   proved require @is_inside(direction, cut)
-  claim every document, kept in cut { @lists_up_to(result, document, kept) }
+  claim every document, stop in cut { @lists_up_to(result, document, stop) }
 
   claim every step in result { @is_step_in(cut, step) }
   claim @is_in_plan_order(direction, result)
@@ -165,12 +184,12 @@ fn History.places_in(self, direction: Direction, cut: Map<Doc, Size>) -> List<Pl
   proved require @is_inside(direction, cut)
   claim every place in result { @is_place_in(cut, place) }
   claim @are_distinct(result)
-  claim every document, kept in cut {
-    @has_places(result, document, @low(document, kept), @high(document, kept))
+  claim every document, stop in cut {
+    @has_places(result, document, @low(document, stop), @high(document, stop))
   }
 
   var places = List<Place<Doc>>(), listed = Set<ActionId>()
-  for document, kept in cut {
+  for document, stop in cut {
     invariant @are_distinct(places)
     invariant every place in places { not _rest.has(place.document) }
     invariant every place in places { listed.has(place.action) or not @links.has(place.action) }
@@ -182,7 +201,7 @@ fn History.places_in(self, direction: Direction, cut: Map<Doc, Size>) -> List<Pl
     spec before = places
     stack = @entries(document)
     cursor = @done_count(document)
-    for at in min(kept, cursor)..max(kept, cursor) {
+    for at in min(stop, cursor)..max(stop, cursor) {
       invariant every place in places { @is_place_in(cut, place) }
       invariant every action in listed {
         any place in places { place.action == action }
@@ -195,7 +214,7 @@ fn History.places_in(self, direction: Direction, cut: Map<Doc, Size>) -> List<Pl
       }
 
       invariant every place in places { listed.has(place.action) or not @links.has(place.action) }
-      invariant @has_places(places, document, @low(document, kept), at)
+      invariant @has_places(places, document, @low(document, stop), at)
 
       entry = stack[at]
       if not @links.has(entry.action) or listed.add(entry.action) {

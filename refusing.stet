@@ -88,11 +88,10 @@ fn History.advance_if_next(
     invariant every other, _ in cut { (old cut).has(other) or @has_next(direction, other) }
     invariant if is_next { @goes_on(direction, old cut, cut, step.documents[..done]) }
 
-    kept = cut.get(document) else @done_count(document)
-    next = if direction is :undo { kept - 1 } else { kept }
+    next = direction.next_entry(@cursor_after(cut, document))
     entry = @entries(document).get(next) else return false
     if entry.action != step.action { return false }
-    cut[document] = if direction is :undo { next } else { next + 1 }
+    cut[document] = direction.cursor_past(next)
   }
 
   true

@@ -15,8 +15,8 @@ spec fn History.is_covered(
 
 // How many more of a document's entries the search could reach.
 spec fn History.left_beyond(self, direction: Direction, cut: Map<Doc, Size>, document: Doc) -> Int {
-  kept = cut.get(document) else @cursor(document)
-  if direction is :undo { kept } else { @stack(document).size - kept }
+  stop = cut.get(document) else @cursor(document)
+  if direction is :undo { stop } else { @stack(document).size - stop }
 }
 
 // The entry is part of the requested step, or of an action that's taken sooner. So it's never
@@ -34,10 +34,10 @@ spec fn History.is_no_later(
     or (entry.action == next.action and (@links.has(entry.action) or document == requested))
 }
 
-// A cursor that goes to `kept` passes the entries in low..high.
-spec fn History.low(self, document: Doc, kept: Int) -> Int { min(kept, @cursor(document)) }
+// A cursor that goes to `stop` passes the entries in low..high.
+spec fn History.low(self, document: Doc, stop: Int) -> Int { min(stop, @cursor(document)) }
 
-spec fn History.high(self, document: Doc, kept: Int) -> Int { max(kept, @cursor(document)) }
+spec fn History.high(self, document: Doc, stop: Int) -> Int { max(stop, @cursor(document)) }
 
 spec fn History.is_place_in(self, cut: Map<Doc, Size>, place: Place<Doc>) -> Bool {
   @moves(cut, place.document, place.at)
@@ -74,8 +74,8 @@ spec fn History.has_places(
 }
 
 spec fn History.is_step_in(self, cut: Map<Doc, Size>, step: Step<Doc>) -> Bool {
-  any document, kept in cut {
-    any at in @low(document, kept)..@high(document, kept) {
+  any document, stop in cut {
+    any at in @low(document, stop)..@high(document, stop) {
       @stack(document).get(at) is some(entry) and @describes(step, document, entry)
     }
   }
@@ -101,8 +101,8 @@ proof fn steps_are_forced<Doc: Key + Copy + Owned, Change: Owned>(
     every step in steps { history.is_step_in(cut, step) }
   claim every step in steps { history.is_forced_step(direction, requested, step) }
 
-  prove every document, kept in cut {
-    every at in history.low(document, kept)..history.high(document, kept) {
+  prove every document, stop in cut {
+    every at in history.low(document, stop)..history.high(document, stop) {
       history.is_forced_at(direction, requested, document, at)
     }
   }
@@ -117,8 +117,8 @@ proof fn requested_is_last<Doc: Key + Copy + Owned, Change: Owned>(
   cut: Map<Doc, Size>,
 ) {
   require history.lists(steps, requested, history.next(direction, requested))
-  require every document, kept in cut {
-    history.is_no_later(direction, requested, document, furthest(direction, kept))
+  require every document, stop in cut {
+    history.is_no_later(direction, requested, document, furthest(direction, stop))
   }
 
   require every step in steps { history.is_step_in(cut, step) }
@@ -146,7 +146,7 @@ proof fn cut_is_touched<Doc: Key + Copy + Owned, Change: Owned>(
   steps: [Step<Doc>],
   cut: Map<Doc, Size>,
 ) {
-  require every document, kept in cut { history.lists(steps, document, furthest(direction, kept)) }
+  require every document, stop in cut { history.lists(steps, document, furthest(direction, stop)) }
   claim every document, _ in cut { touches(steps, document) }
 }
 
@@ -224,7 +224,7 @@ proof fn cut_is_unblocked<Doc: Key + Copy + Owned, Change: Owned>(
       or every document, at in link.positions { not history.moves(cut, document, at) }
   }
 
-  prove every document, kept in cut { history.lists(steps, document, furthest(direction, kept)) }
+  prove every document, stop in cut { history.lists(steps, document, furthest(direction, stop)) }
   prove every _, link in history.links {
     every document, at in link.positions {
       if history.moves(cut, document, at) { history.lists(steps, document, at) }
@@ -241,7 +241,7 @@ proof fn cut_moves_just<Doc: Key + Copy + Owned, Change: Owned>(
 ) {
   require history.is_inside(direction, cut), history.is_whole(cut)
   require every step in steps { history.is_step_in(cut, step) }
-  require every document, kept in cut { history.lists_up_to(steps, document, kept) }
+  require every document, stop in cut { history.lists_up_to(steps, document, stop) }
   claim history.moves_just(cut, steps)
 
   steps_are_cut(history, cut, steps)

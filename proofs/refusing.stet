@@ -3,13 +3,13 @@
 part of crossundo
 
 // Where a cut leaves a document's cursor.
-spec fn History.kept_in(self, cut: Map<Doc, Size>, document: Doc) -> Int {
+spec fn History.stop_in(self, cut: Map<Doc, Size>, document: Doc) -> Int {
   cut.get(document) else @cursor(document)
 }
 
 // The position of the first entry that's beyond a cut.
 spec fn History.next_in(self, direction: Direction, cut: Map<Doc, Size>, document: Doc) -> Int {
-  if direction is :undo { @kept_in(cut, document) - 1 } else { @kept_in(cut, document) }
+  if direction is :undo { @stop_in(cut, document) - 1 } else { @stop_in(cut, document) }
 }
 
 // The cut moves these steps in this direction, and no others.
@@ -40,8 +40,8 @@ spec fn History.goes_on(
 ) -> Bool {
   every document: Doc {
     if documents.has(document) {
-      after.get(document) is some(kept)
-        and furthest(direction, kept) == @next_in(direction, before, document)
+      after.get(document) is some(stop)
+        and furthest(direction, stop) == @next_in(direction, before, document)
     } else {
       after.get(document) == before.get(document)
     }

@@ -41,9 +41,9 @@ spec fn is_within<Doc: Key + Copy + Owned>(
   inner: Map<Doc, Size>,
   outer: Map<Doc, Size>,
 ) -> Bool {
-  every document, kept in inner {
+  every document, stop in inner {
     outer.get(document) is some(limit)
-      and if direction is :undo { limit <= kept } else { kept <= limit }
+      and if direction is :undo { limit <= stop } else { stop <= limit }
   }
 }
 
@@ -138,7 +138,7 @@ proof fn cut_is_kept<Doc: Key + Copy + Owned, Change: Owned>(
   claim agree_in(before, after, cut) and agree_in(after, before, cut)
 
   plan_matches_cut(before, direction, requested, steps, cut)
-  prove every document, kept in cut { before.lists_up_to(steps, document, kept) }
+  prove every document, stop in cut { before.lists_up_to(steps, document, stop) }
 
   cut_is_touched(before, direction, steps, cut)
 }
@@ -198,13 +198,13 @@ proof fn steps_carry_over<Doc: Key + Copy + Owned, Change: Owned>(
     any same in other_steps { identical(step, same) }
   }
 
-  prove every document, kept in cut {
-    every at in other.low(document, kept)..other.high(document, kept) {
+  prove every document, stop in cut {
+    every at in other.low(document, stop)..other.high(document, stop) {
       other.is_forced_at(direction, requested, document, at)
     }
   }
 
-  prove every document, kept in cut { other.lists_up_to(other_steps, document, kept) }
+  prove every document, stop in cut { other.lists_up_to(other_steps, document, stop) }
 }
 
 proof fn order_is_kept<Doc: Key + Copy + Owned, Change: Owned>(
@@ -228,8 +228,8 @@ proof fn order_is_kept<Doc: Key + Copy + Owned, Change: Owned>(
     every document, stack in before.stacks {
       every entry in stack {
         if before.describes(step, document, entry) {
-          after.stacks.get(document) is some(kept)
-            and identical(kept, stack)
+          after.stacks.get(document) is some(same)
+            and identical(same, stack)
             and after.describes(step, document, entry)
         }
       }

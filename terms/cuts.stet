@@ -18,17 +18,17 @@ spec fn History.can_move(self, direction: Direction, document: Doc, at: Int) -> 
 
 // Whether a cut takes the cursor past the entry at this position.
 spec fn History.moves(self, cut: Map<Doc, Size>, document: Doc, at: Int) -> Bool {
-  cut.get(document) is some(kept) and (kept <= at) != (@cursor(document) <= at)
+  cut.get(document) is some(stop) and (stop <= at) != (@cursor(document) <= at)
 }
 
-// The position of the last entry that a cursor passes on its way to `kept`.
-spec fn furthest(direction: Direction, kept: Int) -> Int {
-  if direction is :undo { kept } else { kept - 1 }
+// The position of the last entry that a cursor passes on its way to `stop`.
+spec fn furthest(direction: Direction, stop: Int) -> Int {
+  if direction is :undo { stop } else { stop - 1 }
 }
 
 // The cut moves something, in this direction, in each document that it names.
 spec fn History.is_inside(self, direction: Direction, cut: Map<Doc, Size>) -> Bool {
-  every document, kept in cut { @can_move(direction, document, furthest(direction, kept)) }
+  every document, stop in cut { @can_move(direction, document, furthest(direction, stop)) }
 }
 
 // The cut moves each shared step in all of its documents or in none.
@@ -62,7 +62,7 @@ spec fn History.is_forced_at(
 
 // Every legal way to carry out the request moves all that this cut does.
 spec fn History.is_forced(self, direction: Direction, requested: Doc, cut: Map<Doc, Size>) -> Bool {
-  every document, kept in cut {
-    @is_forced_at(direction, requested, document, furthest(direction, kept))
+  every document, stop in cut {
+    @is_forced_at(direction, requested, document, furthest(direction, stop))
   }
 }

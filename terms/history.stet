@@ -95,5 +95,5 @@ spec fn is_undone<Doc: Key + Copy + Owned>(
   document: Doc,
   at: Int,
 ) -> Bool {
-  cursors.get(document) is some(kept) and kept <= at
+  cursors.get(document) is some(cursor) and cursor <= at
 }
