@@ -3,15 +3,15 @@
 import crossundo { Changes, History }
 import tasks
 
-type Edits = History<Int, Int>
+type Numbered = History<Int, Int>
 
 const size = 500_000
 
-fn undo_in(edit history: Edits, document: Int) -> Map<Int, List<Int>> {
+fn undo_in(edit history: Numbered, document: Int) -> Map<Int, List<Int>> {
   history.undo(history.plan_undo(document) else panic("{document} has nothing to undo"), copied)
 }
 
-fn redo_in(edit history: Edits, document: Int) -> Map<Int, List<Int>> {
+fn redo_in(edit history: Numbered, document: Int) -> Map<Int, List<Int>> {
   history.redo(history.plan_redo(document) else panic("{document} has nothing to redo"), copied)
 }
 
@@ -23,7 +23,7 @@ fn change_all(count: Int) -> List<(Int, Int)> { List.filled_by(count, document =
 
 // Each undo has many newer steps in another document, which it shouldn't look at.
 fn old_steps() -> Bool {
-  var history = Edits.new()
+  var history = Numbered.new()
   for document in 0..2 {
     for change in 0..size { history.record("type", document, change) }
   }
@@ -37,7 +37,7 @@ fn old_steps() -> Bool {
 
 // Each undo has many documents and shared steps around it, which it shouldn't look at.
 fn many_pairs() -> Bool {
-  var history = Edits.new()
+  var history = Numbered.new()
   for pair in 0..size / 2 {
     history.record_shared("move", [(2 * pair, 0), (2 * pair + 1, 1)])
   }
@@ -51,7 +51,7 @@ fn many_pairs() -> Bool {
 
 // Each document shares a step with the next, so undoing the first forces them all.
 fn long_chain() -> Bool {
-  var history = Edits.new()
+  var history = Numbered.new()
   for link in 0..size {
     history.record_shared("move", [(link, link), (link + 1, link)])
   }
@@ -61,7 +61,7 @@ fn long_chain() -> Bool {
 }
 
 fn wide_step() -> Bool {
-  var history = Edits.new()
+  var history = Numbered.new()
   history.record_shared("rename", change_all(size))
   for document in 1..size { history.record("type", document, 1) }
   undone = undo_in(edit history, 0)
@@ -70,7 +70,7 @@ fn wide_step() -> Bool {
 
 // All but one of the plan's steps have the same action.
 fn many_pieces() -> Bool {
-  var history = Edits.new()
+  var history = Numbered.new()
   history.record_shared("rename", change_all(size))
   history.split(history.record_shared("move", change_all(size)[1..]))
   plan = history.plan_undo(0) else return false
@@ -78,7 +78,7 @@ fn many_pieces() -> Bool {
 }
 
 fn wide_step_closed_and_forgotten() -> Bool {
-  var history = Edits.new()
+  var history = Numbered.new()
   rename = history.record_shared("rename", change_all(size))
   for document in 1..size { history.close(document) }
   plan = history.plan_undo(0) else return false
@@ -90,7 +90,7 @@ fn wide_step_closed_and_forgotten() -> Bool {
 
 // Redoing the last step of the chain forces them all, and leaves each document as it was.
 fn long_chain_redone() -> Bool {
-  var history = Edits.new()
+  var history = Numbered.new()
   for link in 1..=size {
     history.record_shared("move", [(link, link), (link + 1, link)])
   }
@@ -109,7 +109,7 @@ fn long_chain_redone() -> Bool {
 
 // Each redo has many steps before and after it, which it shouldn't look at.
 fn one_by_one() -> Bool {
-  var history = Edits.new()
+  var history = Numbered.new()
   for change in 0..size { history.record_shared("move", [(0, change), (1, change)]) }
   for _ in 0..size { _ = undo_in(edit history, 0) }
   for change in 0..size {
@@ -121,7 +121,7 @@ fn one_by_one() -> Bool {
 
 // Each recording drops one step, and shouldn't pay for the many that stay.
 fn many_drops() -> Bool {
-  var history = Edits.new()
+  var history = Numbered.new()
   for change in 0..size {
     history.record("type", 0, change)
     history.record_shared("move", [(0, change), (1, change)])
@@ -133,7 +133,7 @@ fn many_drops() -> Bool {
 
 // A wide step is redone whole, and then loses all but one of its documents to new work.
 fn wide_step_dropped() -> Bool {
-  var history = Edits.new()
+  var history = Numbered.new()
   rename = history.record_shared("rename", change_all(size))
   _ = undo_in(edit history, 0)
   if redo_in(edit history, 1).size != size { return false }
@@ -146,7 +146,7 @@ fn wide_step_dropped() -> Bool {
 
 // Each change joins a step that's already long, which it shouldn't copy or look through.
 fn long_run() -> Bool {
-  var history = Edits.new()
+  var history = Numbered.new()
   for change in 0..2 * size {
     if Int(history.continue_step("Type", 0, change)) != 1 { return false }
   }
@@ -158,7 +158,7 @@ fn long_run() -> Bool {
 
 // An editor may plan again after each keystroke, which shouldn't pay for the length of the run.
 fn long_run_planned() -> Bool {
-  var history = Edits.new()
+  var history = Numbered.new()
   history.record_shared("rename", change_all(2))
   for change in 0..size {
     plan = history.plan_undo(0) else return false
@@ -174,7 +174,7 @@ const question_count = 200_000
 
 // A small plan waits while more and more steps get in its way, and runs once they're undone.
 fn stale_undo() -> Bool {
-  var history = Edits.new()
+  var history = Numbered.new()
   history.record_shared("Rename", [(0, 1), (1, 2)])
   plan = history.plan_undo(0) else return false
   for change in 0..question_count {
@@ -188,7 +188,7 @@ fn stale_undo() -> Bool {
 }
 
 fn stale_redo() -> Bool {
-  var history = Edits.new()
+  var history = Numbered.new()
   for change in 0..question_count { history.record("Type", 1, change) }
   history.record_shared("Rename", [(0, 1), (1, 2)])
   _ = undo_in(edit history, 0)

@@ -1,5 +1,5 @@
-import ./helpers {
-  Edits, act, history_of, make, outline, plan, planned, reverted, undo_in, unreached,
+import ./helpers/edits {
+  Edits, handed_back, history_of, outline, plan, planned, record, undo_in, unreached,
 }
 
 test "a plan that reaches closed documents waits until they're all reopened" {
@@ -14,7 +14,7 @@ test "a plan that reaches closed documents waits until they're all reopened" {
   history.reopen("c")
   expect history.refusal(approved) == :closed(["b"])
   history.reopen("b")
-  expect history.undo(approved, reverted) == "a=rename b=move,rename c=type,move"
+  expect history.undo(approved, handed_back) == "a=rename b=move,rename c=type,move"
 }
 
 test "closing a document after the plan was made still holds it back" {
@@ -41,9 +41,9 @@ test "splitting gets past a closed document, which keeps its piece" {
 }
 
 test "a step can be recorded in a closed document, which stays closed" {
-  var history = history_of("")
+  var history = Edits.new()
   history.close("b")
-  act(edit history, "rename", "ab")
+  record(edit history, "rename:ab")
   expect history.is_closed("b") and not history.is_closed("a")
   expect planned(history, "a") == "rename:ab"
 }
@@ -58,9 +58,8 @@ test "closes aren't counted" {
 }
 
 test "splitting the step that leads to a closed document takes a new plan" {
-  var history = Edits.new()
-  make(edit history, "Rename", "a1 b1")
-  move = make(edit history, "Move", "b2 c1")
+  var history = history_of("Rename:a1b1")
+  move = record(edit history, "Move:b2c1")
   approved = plan(history, "a")
   history.close("c")
   expect history.undo(approved, unreached) fails :closed(["c"])

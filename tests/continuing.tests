@@ -1,11 +1,7 @@
 import crossundo { History, NotShared }
-import ./helpers {
-  Edits, make, outline, plan, planned, redo_in, redo_plan, reverted, undo_in, unreached,
-}
-
-// Continues with a change that starts with its document's letter, and returns its step's id.
-fn carry_on(edit history: Edits, label: Str, change: Str) -> ignorable Int {
-  Int(history.continue_step(label, change[..1], change))
+import ./helpers/edits {
+  Edits, continue_step, handed_back, history_of, outline, plan, planned, record, redo_in, redo_plan,
+  undo_in, unreached,
 }
 
 test "a run of typing is one step, and uses one id" {
@@ -21,20 +17,19 @@ test "recording always starts a step, and so does any other label" {
   var history = Edits.new()
   expect Int(history.record("Type", "a", "a1")) == 1
   expect Int(history.record("Type", "a", "a2")) == 2
-  expect carry_on(edit history, "Type", "a3") == 2
-  expect carry_on(edit history, "Delete", "a4") == 3
-  expect carry_on(edit history, "Type", "a5") == 4
-  expect carry_on(edit history, "type", "a6") == 5
+  expect Int(continue_step(edit history, "Type:a3")) == 2
+  expect Int(continue_step(edit history, "Delete:a4")) == 3
+  expect Int(continue_step(edit history, "Type:a5")) == 4
+  expect Int(continue_step(edit history, "type:a6")) == 5
   for changes in ["a=a6", "a=a5", "a=a4", "a=a3,a2", "a=a1"] {
     expect undo_in(edit history, "a") == changes
   }
 }
 
 test "a run outlives work in other documents, and keeps its place in a plan" {
-  var history = Edits.new()
-  make(edit history, "Rename", "a1 b1 d1")
+  var history = history_of("Rename:a1b1d1")
   for (change, id) in [("b2", 2), ("a2", 3), ("c1", 4), ("a3", 3), ("b3", 2)] {
-    expect carry_on(edit history, "Type", change) == id
+    expect Int(continue_step(edit history, "Type:{change}")) == id
   }
 
   expect planned(history, "d") == "Type:a Type:b Rename:abd"
@@ -42,20 +37,19 @@ test "a run outlives work in other documents, and keeps its place in a plan" {
 }
 
 test "a shared step is never joined, even once it has lost its other documents" {
-  var history = Edits.new()
-  make(edit history, "Format", "a1 b1")
-  expect carry_on(edit history, "Format", "a2") == 2
+  var history = history_of("Format:a1b1")
+  expect Int(continue_step(edit history, "Format:a2")) == 2
   expect history.latest("a")?.is_shared() == false
   history.forget("a")
-  expect carry_on(edit history, "Format", "b2") == 3
+  expect Int(continue_step(edit history, "Format:b2")) == 3
   expect undo_in(edit history, "b") == "b=b2"
 }
 
 test "a piece of a split step is joined, even in a closed document" {
   var history = Edits.new()
-  history.split(make(edit history, "Format", "a1 b1"))
+  history.split(record(edit history, "Format:a1b1"))
   history.close("a")
-  expect carry_on(edit history, "Format", "a2") == 1 and history.is_closed("a")
+  expect Int(continue_step(edit history, "Format:a2")) == 1 and history.is_closed("a")
   history.reopen("a")
   expect undo_in(edit history, "a") == "a=a2,a1"
   expect undo_in(edit history, "b") == "b=b1"
@@ -63,23 +57,22 @@ test "a piece of a split step is joined, even in a closed document" {
 
 test "a step is only joined while there's nothing to redo" {
   var history = Edits.new()
-  carry_on(edit history, "Type", "a1")
+  continue_step(edit history, "Type:a1")
   history.record("Paste", "a", "a2")
   _ = undo_in(edit history, "a")
-  expect carry_on(edit history, "Type", "a3") == 3 and history.redo_steps("a").is_empty()
+  expect Int(continue_step(edit history, "Type:a3")) == 3 and history.redo_steps("a").is_empty()
   expect undo_in(edit history, "a") == "a=a3"
   expect redo_in(edit history, "a") == "a=a3"
-  expect carry_on(edit history, "Type", "a4") == 3
+  expect Int(continue_step(edit history, "Type:a4")) == 3
   expect undo_in(edit history, "a") == "a=a4,a3"
   expect undo_in(edit history, "a") == "a=a1"
 }
 
 test "a plan to undo is stale once a change joins one of its steps" {
-  var history = Edits.new()
-  make(edit history, "Rename", "a1 b1")
-  carry_on(edit history, "Type", "b2")
+  var history = history_of("Rename:a1b1")
+  continue_step(edit history, "Type:b2")
   approved = plan(history, each("a", "b"))
-  carry_on(edit history, "Type", "b3")
+  continue_step(edit history, "Type:b3")
   before = history
   expect history.undo(approved, unreached) fails :stale
   expect history == before
@@ -88,11 +81,11 @@ test "a plan to undo is stale once a change joins one of its steps" {
 
 test "so is a plan to redo, though its step is next again" {
   var history = Edits.new()
-  carry_on(edit history, "Type", "a1")
+  continue_step(edit history, "Type:a1")
   _ = undo_in(edit history, "a")
   approved = redo_plan(history, "a")
   history.redo(approved, _ => {})
-  carry_on(edit history, "Type", "a2")
+  continue_step(edit history, "Type:a2")
   _ = undo_in(edit history, "a")
   expect history.redo(approved, unreached) fails :stale
   expect redo_in(edit history, "a") == "a=a1,a2"
@@ -100,10 +93,10 @@ test "so is a plan to redo, though its step is next again" {
 
 test "a plan outlives a run in another document, even in a piece of the same action" {
   var history = Edits.new()
-  history.split(make(edit history, "Format", "a1 b1"))
+  history.split(record(edit history, "Format:a1b1"))
   approved = plan(history, "a")
-  expect carry_on(edit history, "Format", "b2") == 1
-  expect history.undo(approved, reverted) == "a=a1"
+  expect Int(continue_step(edit history, "Format:b2")) == 1
+  expect history.undo(approved, handed_back) == "a=a1"
 }
 
 unique type Stroke { width: F64 }
@@ -118,17 +111,17 @@ test "a change that joins needn't be something that can be copied or compared" {
 test "an action that changed nothing uses an id, and doesn't end a run" {
   var history = Edits.new()
   expect Int(history.continue_step("Type", "a", "x")) == 1
-  expect Int(make(edit history, "Nothing", "")) == 2
+  expect Int(record(edit history, "Nothing:")) == 2
   expect Int(history.continue_step("Type", "a", "y")) == 1
-  expect Int(make(edit history, "Paste", "b1")) == 3
+  expect Int(record(edit history, "Paste:b1")) == 3
   expect undo_in(edit history, "a") == "a=y,x"
 }
 
 test "a step of several changes to one document is local, so it can be continued" {
   var history = Edits.new()
-  action = make(edit history, "Format", "a1 a2")
+  action = record(edit history, "Format:a1a2")
   expect history.split(action) fails NotShared { action }
-  expect carry_on(edit history, "Format", "a3") == 1 and history.latest("a")?.joined == 1
+  expect Int(continue_step(edit history, "Format:a3")) == 1 and history.latest("a")?.joined == 1
   expect undo_in(edit history, "a") == "a=a3,a2,a1"
   expect redo_in(edit history, "a") == "a=a1,a2,a3"
 }

@@ -1,5 +1,7 @@
 // What an undo keeps for redo, and what drops it.
-import ./helpers { Edits, act, history_of, make, outline, redo_in, redo_plan, undo_in, unreached }
+import ./helpers/edits {
+  Edits, continue_step, history_of, outline, record, redo_in, redo_plan, undo_in, unreached,
+}
 
 test "every step that an undo takes can be redone, next first" {
   var history = history_of("kept:b rename:ab type:b")
@@ -18,7 +20,7 @@ test "recording drops what could be redone in its document, open or closed, and 
   if each(false, true) {
     history.record("cut", "a", "cut")
   } else {
-    act(edit history, "cut", "aca")
+    record(edit history, "cut:aca")
   }
 
   expect history.redo_steps("a").is_empty() and history.steps("a").size == 1
@@ -30,7 +32,7 @@ test "an undone step looks the same whether its document was recorded in or forg
   var recorded = history_of("rename:abc")
   _ = undo_in(edit recorded, "a")
   var forgotten = copy recorded
-  act(edit recorded, "type", "a")
+  record(edit recorded, "type:a")
   forgotten.forget("a")
   expect recorded.next_redo("b") == forgotten.next_redo("b")
   expect forgotten.next_redo("a") is none
@@ -39,15 +41,15 @@ test "an undone step looks the same whether its document was recorded in or forg
 test "recording doesn't take its document from a step that's done" {
   var history = history_of("rename:ab type:a")
   _ = undo_in(edit history, "a")
-  act(edit history, "paste", "a")
+  record(edit history, "paste:a")
   expect undo_in(edit history, "b") == "a=paste,rename b=rename"
 }
 
 test "a step lists the documents that it lost in order, whichever way it lost them" {
   var history = Edits.new()
-  rename = make(edit history, "Rename", "a1 b1 c1")
+  rename = record(edit history, "Rename:a1b1c1")
   _ = undo_in(edit history, "a")
-  expect Int(history.continue_step("Rename", "c", "c2")) == 2
+  expect Int(continue_step(edit history, "Rename:c2")) == 2
   history.forget("a")
   step = try history.next_redo("b")
   expect outline([step]) == "Rename:b" and step.forgotten == ["c", "a"]

@@ -1,4 +1,4 @@
-import ./helpers { Edits, act, history_of, outline, plan, planned, undo_in, unreached }
+import ./helpers/edits { Edits, history_of, outline, plan, planned, record, undo_in, unreached }
 
 test "a forgotten document is like a new one" {
   var history = history_of("type:a rename:ab")
@@ -9,7 +9,7 @@ test "a forgotten document is like a new one" {
 
 test "a step that's shared with a forgotten document is refused until it's split" {
   var history = Edits.new()
-  rename = act(edit history, "rename", "abc")
+  rename = record(edit history, "rename:abc")
   history.forget("c")
   blocked = plan(history, "a")
   expect blocked.steps[0].documents == ["a", "b"] and blocked.steps[0].forgotten == ["c"]
@@ -22,8 +22,8 @@ test "a step that's shared with a forgotten document is refused until it's split
 
 test "such a step blocks the plans that it's in the way of, and no others" {
   var history = history_of("rename:ab")
-  move = act(edit history, "move", "bc")
-  act(edit history, "type", "b")
+  move = record(edit history, "move:bc")
+  record(edit history, "type:b")
   history.forget("c")
   history.close("a")
   expect history.refusal(plan(history, "a")) == :must_split([move])
@@ -32,9 +32,9 @@ test "such a step blocks the plans that it's in the way of, and no others" {
 
 test "a new document with a forgotten one's name isn't tied to its steps" {
   var history = Edits.new()
-  rename = act(edit history, "rename", "ab")
+  rename = record(edit history, "rename:ab")
   history.forget("b")
-  act(edit history, "type", "b")
+  record(edit history, "type:b")
   expect planned(history, "a") == "rename:a"
   expect history.refusal(plan(history, "a")) == :must_split([rename])
   expect undo_in(edit history, "b") == "b=type"
@@ -49,7 +49,7 @@ test "a plan from before one of its documents was forgotten is stale" {
 
 test "a step keeps its label, however many of its documents are forgotten" {
   var history = Edits.new()
-  rename = act(edit history, "rename", "abcd")
+  rename = record(edit history, "rename:abcd")
   for document in ["d", "b", "c"] {
     history.forget(document)
     expect plan(history, "a").steps.map(step => step.label.value) == ["rename"]

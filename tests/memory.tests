@@ -1,6 +1,6 @@
 // A history should take memory in proportion to what it's given.
 import tasks
-import ./helpers { Edits, plan, redo_plan }
+import ./helpers/edits { Edits, plan, redo_plan }
 
 test "a label that lists thousands of files isn't kept once for each" {
   changes = List.filled_by(5_000, number => ("src/file{number}.py", "edit {number}"))

@@ -1,7 +1,7 @@
 // A program may show these to its user as they are, as README.md's example does. They have to be
 // true of an undo and of a redo.
 import crossundo { NotShared, Refusal }
-import ./helpers { Edits, act }
+import ./helpers/edits { Edits, record }
 
 fn message(refusal: Refusal<Text>) -> Text { "{refusal}" }
 
@@ -13,6 +13,6 @@ test message {
 
 test "a split that fails names its action" {
   var history = Edits.new()
-  action = act(edit history, "type", "a")
+  action = record(edit history, "type:a")
   expect "{NotShared { action }}" == "action {Int(action)} has no shared step to split"
 }

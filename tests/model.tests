@@ -3,7 +3,7 @@
 // nothing.
 import crossundo { ActionId, Changes, History, Plan, RedoPlan, Refusal, Step }
 import random
-import ./backups { Backup, FakeStore, Store, backup }
+import ./helpers/backups { Backup, FakeStore, Store, backup }
 
 with Store = FakeStore.new()
 

@@ -1,29 +1,20 @@
 // Changes that have a cleanup, or hold an open file.
-import crossundo { Changes, History, NotShared }
+import crossundo { History, NotShared }
 import io
 import system { FakeDisk }
-import ./backups { Backup, FakeStore, Store, backup }
+import ./helpers/backups { Backup, FakeStore, Store, backup }
+import ./helpers/edits { handed_back, unreached }
 
 with Store = FakeStore.new()
 
 type Images = History<Text, Backup>
 
-// Writes what an undo or a redo handed back as "a: 4 3; b: 2".
-fn given(changes: Changes<Text, Backup>) -> Text {
-  changes
-    .map((document, passed) => "{document}: {passed.map(change => "{change.number}").join(" ")}")
-    .sorted()
-    .join("; ")
-}
-
-fn unreached(_changes: Changes<Text, Backup>) { panic("a refused plan hands back nothing") }
-
 test "a change is freed once, when the history is dropped" {
   var history = Images.new()
   history.record("Blur", "a", backup(1))
-  expect history.undo(try history.plan_undo("a"), given) == "a: 1"
-  expect history.redo(try history.plan_redo("a"), given) == "a: 1"
-  expect history.undo(try history.plan_undo("a"), given) == "a: 1"
+  expect history.undo(try history.plan_undo("a"), handed_back) == "a=1"
+  expect history.redo(try history.plan_redo("a"), handed_back) == "a=1"
+  expect history.undo(try history.plan_undo("a"), handed_back) == "a=1"
   expect Store.all_freed() == []
   _ = take history
   expect Store.all_freed() == [1]
@@ -33,14 +24,14 @@ test "new work and forgetting free just the changes that leave" {
   var history = Images.new()
   crop = history.record_shared("Crop", [("a", backup(1)), ("b", backup(2))])
   for number in [3, 4] { history.continue_step("Paint", "a", backup(number)) }
-  expect history.undo(try history.plan_undo("b"), given) == "a: 4 3 1; b: 2"
+  expect history.undo(try history.plan_undo("b"), handed_back) == "a=4,3,1 b=2"
   expect Store.all_freed() == []
 
   history.record("Fill", "a", backup(5))
   expect Store.all_freed() == [1, 3, 4]
   expect history.redo(try history.plan_redo("b"), unreached) fails :must_split([crop])
   history.split(crop)
-  expect history.redo(try history.plan_redo("b"), given) == "b: 2"
+  expect history.redo(try history.plan_redo("b"), handed_back) == "b=2"
   expect Store.all_freed() == [1, 3, 4]
 
   history.forget("b")
@@ -53,7 +44,7 @@ test "a shared step's changes are freed as it loses their documents, and then it
   var history = Images.new()
   history.record("Blur", "a", backup(1))
   crop = history.record_shared("Crop", [("a", backup(2)), ("b", backup(3))])
-  expect history.undo(try history.plan_undo("b"), given) == "a: 2; b: 3"
+  expect history.undo(try history.plan_undo("b"), handed_back) == "a=2 b=3"
   history.close("a")
   history.record("Fill", "a", backup(4))
   expect Store.all_freed() == [2] and history.is_closed("a")
@@ -75,7 +66,7 @@ test "a refusal gives and frees nothing" {
   history.reopen("b")
   history.record("Fill", "b", backup(3))
   expect history.undo(plan, unreached) fails :stale
-  expect history.undo(try history.plan_undo("a"), given) == "a: 1; b: 3 2"
+  expect history.undo(try history.plan_undo("a"), handed_back) == "a=1 b=3,2"
   expect Store.all_freed() == []
   _ = take history
   expect Store.all_freed() == [1, 2, 3]
@@ -90,7 +81,7 @@ test "if reverting or applying fails, the step stays marked, and its change is k
   expect history.plan_undo("a") is none
   expect history.redo(try history.plan_redo("a"), _ => { fail DiskFull {} }) fails DiskFull {}
   expect history.plan_redo("a") is none
-  expect history.undo(try history.plan_undo("a"), given) == "a: 1" and Store.all_freed() == []
+  expect history.undo(try history.plan_undo("a"), handed_back) == "a=1" and Store.all_freed() == []
 }
 
 type Saved { file: io.File }

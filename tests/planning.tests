@@ -1,4 +1,4 @@
-import ./helpers { act, history_of, planned, redo_planned, undo_in }
+import ./helpers/edits { Edits, history_of, planned, record, redo_planned, undo_in }
 
 test "a document with no steps has no plan" { expect history_of("type:a").plan_undo("b") is none }
 
@@ -49,9 +49,9 @@ test "a redo needs the earlier undone steps of each document, and no later ones"
 }
 
 test "a split step's pieces are in the same order for a redo as for an undo" {
-  var history = history_of("")
-  history.split(act(edit history, "move", "cxdcb"))
-  act(edit history, "rename", each("abcd", "adcb", "cabd"))
+  var history = Edits.new()
+  history.split(record(edit history, "move:cxdcb"))
+  record(edit history, "rename:{each("abcd", "adcb", "cabd")}")
   for document in ["a", "b", "c", "d"] { _ = undo_in(edit history, document) }
   expect redo_planned(history, "a").starts_with("move:c move:d move:b rename:")
 }

@@ -1,5 +1,5 @@
 import crossundo { Step }
-import ./helpers { Edits, act, make, outline, undo_in }
+import ./helpers/edits { Edits, history_of, outline, record, undo_in }
 
 test "each document has its own steps, newest first" {
   var history = Edits.new()
@@ -17,33 +17,28 @@ test "a document that nothing has touched has no steps" {
 }
 
 test "a shared step is in each of its documents" {
-  var history = Edits.new()
-  act(edit history, "type", "a")
-  act(edit history, "rename", "ba")
+  var history = history_of("type:a rename:ba")
   expect outline(history.steps("a")) == "rename:ba type:a"
   expect outline(history.steps("b")) == "rename:ba"
 }
 
 test "several changes to one document are still one step" {
-  var history = Edits.new()
-  act(edit history, "rename", "abaa")
-  act(edit history, "format", "aa")
+  var history = history_of("rename:abaa format:aa")
   expect outline(history.steps("a")) == "format:a rename:ab"
 }
 
 test "an action that changed nothing leaves no step" {
   var history = Edits.new()
-  first = act(edit history, "type", "a")
-  expect act(edit history, "rename", "") != first
+  first = record(edit history, "type:a")
+  expect record(edit history, "rename:") != first
   expect outline(history.steps("a")) == "type:a"
 }
 
 test "a copy of a history has its own steps and its own ids" {
-  var original = Edits.new()
-  make(edit original, "Rename", "a1 b1")
+  var original = history_of("Rename:a1b1")
   var copied = copy original
   expect undo_in(edit copied, "a") == "a=a1 b=b1"
-  expect Int(make(edit copied, "Edit", "a2")) == 2
-  expect Int(make(edit original, "Type", "b2")) == 2
+  expect Int(record(edit copied, "Edit:a2")) == 2
+  expect Int(record(edit original, "Type:b2")) == 2
   expect undo_in(edit original, "a") == "a=a1 b=b2,b1"
 }

@@ -1,13 +1,11 @@
 import crossundo { History, RedoPlan }
-import ./helpers {
-  Edits, act, history_of, make, outline, plan, planned, redo_in, redo_plan, redo_planned, reverted,
-  undo_in, unreached,
+import ./helpers/edits {
+  Edits, handed_back, history_of, outline, plan, record, redo_in, redo_plan, redo_planned, undo_in,
+  unreached,
 }
 
 test "a redone step is as it was, and can be undone again" {
-  var history = Edits.new()
-  make(edit history, "Rename", "a1 b1 a2")
-  make(edit history, "Type", "b2")
+  var history = history_of("Rename:a1b1a2 Type:b2")
   expect history.plan_redo("a") is none and history.plan_redo("b") is none
   first = plan(history, "a")
   history.undo(first, _ => {})
@@ -22,12 +20,7 @@ test "a redone step is as it was, and can be undone again" {
 }
 
 test "a redo brings back the steps that it forces, and leaves the rest" {
-  var history = Edits.new()
-  make(edit history, "Type", "c1")
-  make(edit history, "Move", "b1 c2")
-  make(edit history, "Paste", "d1")
-  make(edit history, "Rename", "a1 b2")
-  make(edit history, "Fix", "c3")
+  var history = history_of("Type:c1 Move:b1c2 Paste:d1 Rename:a1b2 Fix:c3")
   for document in ["d", "c", "c", "c"] { _ = undo_in(edit history, document) }
   expect ["a", "b", "c", "d"].all(document => history.latest(document) is none)
   expect redo_planned(history, "a") == "Type:c Move:bc Rename:ab"
@@ -37,12 +30,12 @@ test "a redo brings back the steps that it forces, and leaves the rest" {
 
 test "a step that lost a document to new work is redone only once it's split" {
   var history = Edits.new()
-  rename = make(edit history, "Rename", "a1 b1 c1")
-  make(edit history, "Type", "b2")
+  rename = record(edit history, "Rename:a1b1c1")
+  record(edit history, "Type:b2")
   _ = undo_in(edit history, "a")
-  make(edit history, "Nothing", "")
+  record(edit history, "Nothing:")
   expect outline(history.redo_steps("a")) == "Rename:abc"
-  make(edit history, "Edit", "a2")
+  record(edit history, "Edit:a2")
   expect history.plan_redo("a") is none
   expect history.redo_steps("b").map(step => step.label.value) == ["Rename", "Type"]
   blocked = redo_plan(history, "b")
@@ -61,7 +54,7 @@ test "a step that lost a document to new work is redone only once it's split" {
 
 test "a redo is refused if it's stale, then if a step must be split, then if a document is closed" {
   var history = Edits.new()
-  rename = make(edit history, "Rename", "a1 b1 c1")
+  rename = record(edit history, "Rename:a1b1c1")
   _ = undo_in(edit history, "a")
   history.close("b")
   first = redo_plan(history, "a")
@@ -77,59 +70,53 @@ test "a redo is refused if it's stale, then if a step must be split, then if a d
   waiting = redo_plan(history, "b")
   expect history.redo(waiting, unreached) fails :closed(["b"])
   history.reopen("b")
-  expect history.redo(waiting, reverted) == "b=b1"
+  expect history.redo(waiting, handed_back) == "b=b1"
 }
 
 test "a plan to redo outlives work elsewhere, and runs once it's the right one again" {
-  var history = Edits.new()
-  make(edit history, "Type", "b1")
-  make(edit history, "Rename", "a1 b2")
-  make(edit history, "Paste", "c1")
+  var history = history_of("Type:b1 Rename:a1b2 Paste:c1")
   _ = undo_in(edit history, "a")
   first = redo_plan(history, "a")
   expect outline(first.steps) == "Rename:ab"
   _ = undo_in(edit history, "c")
   _ = redo_in(edit history, "c")
-  make(edit history, "Cut", "d1")
+  record(edit history, "Cut:d1")
   expect history.redo_refusal(first) is none
 
   _ = undo_in(edit history, "b")
   expect history.redo_refusal(first) == :stale and redo_planned(history, "a") == "Type:b Rename:ab"
   _ = redo_in(edit history, "b")
-  expect history.redo(first, reverted) == "a=a1 b=b2"
+  expect history.redo(first, handed_back) == "a=a1 b=b2"
 }
 
 // test/wrong_plan.sh shows that neither plan can be given to the other's call.
 test "a plan to undo runs again after a redo, whose own plan is then stale" {
-  var history = Edits.new()
-  make(edit history, "Type", "a1")
+  var history = history_of("Type:a1")
   first = plan(history, "a")
   history.undo(first, _ => {})
   second = redo_plan(history, "a")
-  expect history.redo(second, reverted) == "a=a1"
+  expect history.redo(second, handed_back) == "a=a1"
   expect history.redo(second, unreached) fails :stale
-  expect history.undo(first, reverted) == "a=a1"
+  expect history.undo(first, handed_back) == "a=a1"
 }
 
 data DiskFull {}
 
 test "a plan whose function failed has still run, and runs again once its steps are redone" {
-  var history = Edits.new()
-  make(edit history, "Rename", "a1 b1")
-  make(edit history, "Type", "b2")
+  var history = history_of("Rename:a1b1 Type:b2")
   first = plan(history, "a")
   expect history.undo(first, _ => { fail DiskFull {} }) fails DiskFull {}
   expect history.latest("a") is none and history.latest("b") is none
   expect history.refusal(first) == :stale
   expect redo_in(edit history, "b") == "a=a1 b=b1"
   expect redo_in(edit history, "b") == "b=b2"
-  expect history.undo(first, reverted) == "a=a1 b=b2,b1"
+  expect history.undo(first, handed_back) == "a=a1 b=b2,b1"
 }
 
 test "a split step's pieces are redone separately" {
   var history = Edits.new()
-  history.split(make(edit history, "Format", "b1 a1"))
-  make(edit history, "Rename", "a2 b2")
+  history.split(record(edit history, "Format:b1a1"))
+  record(edit history, "Rename:a2b2")
   for document in ["a", "a", "b"] { _ = undo_in(edit history, document) }
   expect redo_planned(history, "a") == "Format:a"
   expect redo_in(edit history, "a") == "a=a1"
@@ -139,10 +126,10 @@ test "a split step's pieces are redone separately" {
 
 test "the steps that must be split are listed oldest first" {
   var history = Edits.new()
-  actions = [act(edit history, "rename", "bx"), act(edit history, "move", "abx")]
+  actions = [record(edit history, "rename:bx"), record(edit history, "move:abx")]
   _ = undo_in(edit history, "x")
   _ = undo_in(edit history, "x")
-  act(edit history, "type", "x")
+  record(edit history, "type:x")
   expect history.redo_refusal(redo_plan(history, "a")) == :must_split(copy actions[..])
 }
 

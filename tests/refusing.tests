@@ -4,7 +4,7 @@
 import crossundo { History }
 import tasks
 
-type Edits = History<Int, Int>
+type Numbered = History<Int, Int>
 
 const size = 10_000
 const little = tasks.Limits { memory: 64 << 10 }
@@ -16,7 +16,7 @@ type Bulk = many_steps | long_chain | wide_step | lost_documents | many_pieces
 fn others() -> List<(Int, Int)> { List.filled_by(size, at => (at + 2, 0)) }
 
 // Records steps that an undo of the first in this document, or a redo of the last, has to take.
-fn add_bulk(edit history: Edits, bulk: Bulk, document: Int) {
+fn add_bulk(edit history: Numbered, bulk: Bulk, document: Int) {
   match bulk {
     :many_steps => for _ in 0..size { history.record("Type", document, 0) }
     :long_chain => {
@@ -33,13 +33,13 @@ fn add_bulk(edit history: Edits, bulk: Bulk, document: Int) {
   }
 }
 
-fn forget_others(edit history: Edits) {
+fn forget_others(edit history: Numbered) {
   for (document, _) in others() { history.forget(document) }
 }
 
 test "a small plan to undo is cheap to refuse, whatever has got in its way" {
   bulk = each(Bulk.all)
-  var history = Edits.new()
+  var history = Numbered.new()
   history.record_shared("Rename", [(0, 0), (1, 0)])
   plan = try history.plan_undo(0)
   add_bulk(edit history, bulk, each(0, 1))
@@ -49,7 +49,7 @@ test "a small plan to undo is cheap to refuse, whatever has got in its way" {
 
 test "so is a small plan to redo" {
   (bulk, document) = (each(Bulk.all), each(0, 1))
-  var history = Edits.new()
+  var history = Numbered.new()
   add_bulk(edit history, bulk, document)
   history.record_shared("Rename", [(0, 0), (1, 0)])
   history.undo(try history.plan_undo(0), _ => {})
@@ -63,7 +63,7 @@ test "so is a small plan to redo" {
 }
 
 test "so is one that has already run, and has left a large step to be next" {
-  var history = Edits.new()
+  var history = Numbered.new()
   history.record_shared("Format", others() + [(0, 0)])
   history.record("Type", 0, 0)
   history.record_shared("Format", others() + [(0, 0)])
@@ -78,7 +78,7 @@ test "so is one that has already run, and has left a large step to be next" {
 
 test "so is a large one that was edited to look small" {
   bulk = each(Bulk.all)
-  var history = Edits.new()
+  var history = Numbered.new()
   history.record_shared("Rename", [(0, 0), (1, 0)])
   add_bulk(edit history, bulk, 1)
   if bulk is :lost_documents { forget_others(edit history) }

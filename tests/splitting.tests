@@ -1,10 +1,10 @@
 import crossundo { NotShared }
-import ./helpers { Edits, act, history_of, outline, plan, planned, undo_in, unreached }
+import ./helpers/edits { Edits, history_of, outline, plan, planned, record, undo_in, unreached }
 
 test "a split step is undone in one document at a time" {
   var history = Edits.new()
-  rename = act(edit history, "rename", "abc")
-  act(edit history, "type", "b")
+  rename = record(edit history, "rename:abc")
+  record(edit history, "type:b")
   history.split(rename)
   expect undo_in(edit history, "a") == "a=rename"
   expect outline(history.steps("b")) == "type:b rename:b"
@@ -19,7 +19,7 @@ test "splitting a step that's in the way spares its other documents" {
 
 test "two pieces of a split step can both be in the way" {
   var history = history_of("rename:abc")
-  history.split(act(edit history, "move", "bcd"))
+  history.split(record(edit history, "move:bcd"))
   expect planned(history, "a") == "move:b move:c rename:abc"
   expect undo_in(edit history, "a") == "a=rename b=move,rename c=move,rename"
   expect outline(history.steps("d")) == "move:d"
@@ -27,7 +27,7 @@ test "two pieces of a split step can both be in the way" {
 
 test "pieces are in the order that their documents were first changed, however they're reached" {
   var history = history_of("rename:{each("abcd", "adcb", "cabd")}")
-  history.split(act(edit history, "move", "cxdcb"))
+  history.split(record(edit history, "move:cxdcb"))
   expect planned(history, "a").starts_with("move:c move:d move:b rename:")
 }
 
@@ -40,20 +40,20 @@ test "a plan from before a split is stale" {
 
 test "only a shared step that's still in the history can be split" {
   var history = Edits.new()
-  local = act(edit history, "type", "aa")
-  split = act(edit history, "rename", "ab")
-  dropped = act(edit history, "move", "ab")
+  local = record(edit history, "type:aa")
+  split = record(edit history, "rename:ab")
+  dropped = record(edit history, "move:ab")
   history.split(split)
   _ = undo_in(edit history, "a")
-  act(edit history, "paste", "ab")
+  record(edit history, "paste:ab")
   action = each(local, split, dropped)
   expect history.split(action) fails NotShared { action }
 }
 
 test "an undone step can be split, and its pieces stay undone in their places" {
   var history = history_of("type:b")
-  rename = act(edit history, "rename", "ab")
-  act(edit history, "paste", "b")
+  rename = record(edit history, "rename:ab")
+  record(edit history, "paste:b")
   _ = undo_in(edit history, "a")
   history.split(rename)
   expect outline(history.redo_steps("a")) == "rename:a" and history.latest("a") is none

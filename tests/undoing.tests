@@ -1,5 +1,7 @@
 import crossundo { History, Plan }
-import ./helpers { Edits, act, history_of, outline, plan, planned, reverted, undo_in, unreached }
+import ./helpers/edits {
+  Edits, handed_back, history_of, outline, plan, planned, record, undo_in, unreached,
+}
 
 test "a document's steps come back in reverse order" {
   var history = history_of("one:a other:b two:a")
@@ -25,7 +27,7 @@ test "the changes within a step are reversed too" {
 test "a plan is refused if a new step would be undone with it" {
   var history = history_of("rename:ab")
   approved = plan(history, "a")
-  act(edit history, "type", each("a", "b", "bc"))
+  record(edit history, "type:{each("a", "b", "bc")}")
   before = history
   expect history.undo(approved, unreached) fails :stale
   expect history == before
@@ -34,9 +36,9 @@ test "a plan is refused if a new step would be undone with it" {
 test "a plan outlives work in other documents" {
   var history = history_of("rename:ab type:d")
   approved = plan(history, "a")
-  act(edit history, "type", "c")
+  record(edit history, "type:c")
   expect undo_in(edit history, "d") == "d=type"
-  expect history.undo(approved, reverted) == "a=rename b=rename"
+  expect history.undo(approved, handed_back) == "a=rename b=rename"
 }
 
 type Work = record | share | undo | split | close | forget
@@ -44,15 +46,15 @@ type Work = record | share | undo | split | close | forget
 // Plans are compared in order, so nothing elsewhere may reorder a step's documents or its pieces.
 test "a plan with wide and split steps outlives any work in other documents" {
   var history = history_of("first:x second:y")
-  older = act(edit history, "older", "xdcba")
-  act(edit history, "rename", "acbd")
-  history.split(act(edit history, "move", "dxbc"))
-  act(edit history, "extract", "cdb")
+  older = record(edit history, "older:xdcba")
+  record(edit history, "rename:acbd")
+  history.split(record(edit history, "move:dxbc"))
+  record(edit history, "extract:cdb")
   approved = plan(history, "a")
   for _ in 0..2 {
     match each(Work.all) {
       :record => history.record("type", "z", "type")
-      :share => act(edit history, "inline", "yxz")
+      :share => record(edit history, "inline:yxz")
       :undo => if history.plan_undo("y") is some(other) {
         history.undo(other, _ => {})
       }
@@ -64,7 +66,7 @@ test "a plan with wide and split steps outlives any work in other documents" {
     expect history.plan_undo("a") == approved
   }
 
-  expect history.undo(approved, reverted)
+  expect history.undo(approved, handed_back)
     == "a=rename b=extract,move,rename c=extract,move,rename d=extract,move,rename"
 }
 
@@ -73,7 +75,7 @@ test "a plan can't be used twice, even on a step that looks the same" {
   approved = plan(history, "a")
   history.undo(approved, _ => {})
   expect history.undo(approved, unreached) fails :stale
-  act(edit history, "type", "a")
+  record(edit history, "type:a")
   expect history.undo(approved, unreached) fails :stale
 }
 

@@ -1,10 +1,14 @@
-// A change that owns something, and a record of when it's given back.
+// Helpers for tests of cleanup: a change that owns something, and a record of when it's given back.
 
 pub port Store {
   free(number: Int)
 }
 
 pub unique type Backup { pub readonly number: Int } cleanup Store.free(number)
+
+pub Backup is Shown {
+  fn text(self) -> Text { "{@number}" }
+}
 
 pub fn backup(number: Int) -> Backup { Backup { number } }
 
