@@ -1,4 +1,4 @@
-import crossundo { History, NotShared }
+import crossundo { NotShared }
 import ./helpers/edits {
   Edits, continue_step, handed_back, history_of, outline, plan, planned, record, redo_in, redo_plan,
   undo_in, unreached,
@@ -97,15 +97,6 @@ test "a plan outlives a run in another document, even in a piece of the same act
   approved = plan(history, "a")
   expect Int(continue_step(edit history, "Format:b2")) == 1
   expect history.undo(approved, handed_back) == "a=a1"
-}
-
-unique type Stroke { width: F64 }
-
-test "a change that joins needn't be something that can be copied or compared" {
-  var history = History<Int, Stroke>.new()
-  for width in [0.5, 1.5] { history.continue_step("Draw", 7, Stroke { width }) }
-  widths = history.undo(try history.plan_undo(7), undone => undone[7].map(stroke => stroke.width))
-  expect widths == [1.5, 0.5]
 }
 
 test "an action that changed nothing uses an id, and doesn't end a run" {

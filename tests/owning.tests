@@ -1,4 +1,4 @@
-// Changes that have a cleanup, or hold an open file.
+// Changes that can't be copied or compared, have a cleanup, or hold an open file.
 import crossundo { History, NotShared }
 import io
 import system { FakeDisk }
@@ -6,6 +6,22 @@ import ./helpers/backups { Backup, FakeStore, Store, backup }
 import ./helpers/edits { handed_back, unreached }
 
 with Store = FakeStore.new()
+
+unique type Stroke { width: F64 }
+
+test "a change needn't be something that can be copied or compared" {
+  var history = History<Int, Stroke>.new()
+  history.record("Draw", 7, Stroke { width: 0.5 })
+  expect history.undo(try history.plan_undo(7), undone => undone[7][0].width) == 0.5
+  expect history.redo(try history.plan_redo(7), redone => redone[7][0].width) == 0.5
+}
+
+test "a change that joins needn't be something that can be copied or compared" {
+  var history = History<Int, Stroke>.new()
+  for width in [0.5, 1.5] { history.continue_step("Draw", 7, Stroke { width }) }
+  widths = history.undo(try history.plan_undo(7), undone => undone[7].map(stroke => stroke.width))
+  expect widths == [1.5, 0.5]
+}
 
 type Images = History<Text, Backup>
 

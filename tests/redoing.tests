@@ -1,4 +1,4 @@
-import crossundo { History, RedoPlan }
+import crossundo { RedoPlan }
 import ./helpers/edits {
   Edits, handed_back, history_of, outline, plan, record, redo_in, redo_plan, redo_planned, undo_in,
   unreached,
@@ -139,13 +139,4 @@ test "a plan to redo can't be edited to leave a step out, or to add one" {
   steps = history.redo_steps("b")
   edited = RedoPlan<Text> { document: "a", steps: steps[each(0, 1)..each(1, 3)] }
   expect history.redo(edited, unreached) fails :stale
-}
-
-unique type Snapshot { opacity: F64 }
-
-test "a change needn't be something that can be copied or compared" {
-  var history = History<Int, Snapshot>.new()
-  history.record("fade", 7, Snapshot { opacity: 0.5 })
-  expect history.undo(try history.plan_undo(7), undone => undone[7][0].opacity) == 0.5
-  expect history.redo(try history.plan_redo(7), redone => redone[7][0].opacity) == 0.5
 }

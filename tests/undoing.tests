@@ -1,4 +1,4 @@
-import crossundo { History, Plan }
+import crossundo { Plan }
 import ./helpers/edits {
   Edits, handed_back, history_of, outline, plan, planned, record, undo_in, unreached,
 }
@@ -108,12 +108,4 @@ test "a plan can't be edited to show the user something else" {
   }
 
   expect history.undo(edited, unreached) fails :stale
-}
-
-unique type Snapshot { size: Int }
-
-test "a change needn't be something that can be copied" {
-  var history = History<Int, Snapshot>.new()
-  history.record("fill", 7, Snapshot { size: 3 })
-  expect history.undo(try history.plan_undo(7), undone => undone[7][0].size) == 3
 }
