@@ -1,0 +1,243 @@
+// Makes each call on a real history and on the model, and checks that they agree.
+import crossundo { ActionId, Changes, History, Plan, RedoPlan, Refusal, Step }
+import ../helpers/backups { Backup, FakeStore, Store, backup }
+import ./files { Files, Numbers }
+import ./model { Model, ModelStep, Summary, has_step }
+
+with Store = FakeStore.new()
+
+// There are few documents, so that steps often overlap.
+pub const document_count = 5
+
+pub type Doc = Int where 0 <= it < document_count
+
+// A plan that's waiting for approval, and what the model planned at the time.
+data Proposal { plan: Plan<Int>, steps: List<ModelStep> }
+data RedoProposal { plan: RedoPlan<Int>, steps: List<ModelStep> }
+
+// A u8 picks one of the actions, steps or proposals so far.
+pub type Call =
+  | record(Doc)
+  | record_shared(List<Doc>)
+  | continue_latest(Doc)  // With the label of the document's next step to undo.
+  | continue_as(Doc, u8)  // With the label of any step.
+  | propose(Doc)
+  | approve(u8)
+  | undo(Doc)
+  | propose_redo(Doc)
+  | approve_redo(u8)
+  | redo(Doc)
+  | split(u8)
+  | close(Doc)
+  | reopen(Doc)
+  | forget(Doc)
+
+pub type Session {
+  history: History<Int, Backup> = History.new(),
+  model: Model = Model {},
+  actions: List<ActionId> = [],
+  proposals: List<Proposal> = [],
+  redo_proposals: List<RedoProposal> = [],
+  change_count: Int = 0,
+  files: Files = Files {},
+}
+
+pub fn Session.run(edit self, call: Call) {
+  label = "action {@actions.size}"
+  match call {
+    :record(document) => {
+      change = @new_change()
+      @note_action(@history.record(label, document, backup(change)), label, [(document, change)])
+    }
+    :record_shared(documents) => {
+      changes = documents.map(document => (Int(document), @new_change()))
+      backups = changes.map(change => (change.0, backup(change.1)))
+      @note_action(@history.record_shared(label, backups), label, changes)
+    }
+    :continue_latest(document) => {
+      latest = @model.find_latest(document).map(at => @model.steps[at])
+      @continue_step(latest?.label else label, document)
+    }
+    :continue_as(document, pick) => {
+      @continue_step(recent(@model.steps, pick)?.label else label, document)
+    }
+    :propose(document) => if @propose(document) is some(proposal) { @proposals.push(proposal) }
+    :approve(pick) => if recent(@proposals, pick) is some(proposal) { @approve(proposal) }
+    :undo(document) => if @propose(document) is some(proposal) { @approve(proposal) }
+    :propose_redo(document) => if @propose_redo(document) is some(proposal) {
+      @redo_proposals.push(proposal)
+    }
+    :approve_redo(pick) => if recent(@redo_proposals, pick) is some(proposal) {
+      @approve_redo(proposal)
+    }
+    :redo(document) => if @propose_redo(document) is some(proposal) { @approve_redo(proposal) }
+    :split(pick) => if recent(@actions, pick) is some(action) {
+      looks_shared = List
+        .filled_by(document_count, document => document)
+        .any(
+          document => (@history.steps(document) + @history.redo_steps(document)).any(
+            step => step.action == action and step.is_shared()
+          )
+        )
+      was_shared = @model.split(action)
+      expect looks_shared == was_shared
+      if was_shared { @history.split(action) } else { expect @history.split(action) fails _ }
+    }
+    :close(document) => {
+      @history.close(document)
+      @model.closed.add(document)
+    }
+    :reopen(document) => {
+      @history.reopen(document)
+      @model.closed.swap_remove(document)
+    }
+    :forget(document) => {
+      @history.forget(document)
+      @model.forget(document)
+      @files.applied.swap_remove(document)
+    }
+  }
+
+  for document in 0..document_count {
+    expected = @model.steps.filter(step => step.touches(document) and step.is_done()).reversed()
+    steps = @history.steps(document)
+    expect summaries(steps) == expected.map(step => step.summary())
+    expect @history.latest(document) == steps.first()
+    undone = @history.redo_steps(document)
+    expect summaries(undone) == @model.undone(document).map(step => step.summary())
+    expect @history.next_redo(document) == undone.first()
+    _ = @propose_redo(document)
+    expect @history.is_closed(document) == @model.closed.has(document)
+  }
+
+  // Each change that has left was freed once, and no other has been.
+  kept = Set.of(@model.steps.flat_map(step => step.changes.map(change => change.1)))
+  expect Store.all_freed() == @all_changes().filter(change => not kept.has(change))
+
+  // Few plans are ever approved, so this is what finds one that went stale for no reason.
+  for proposal in @proposals.last_items(6) { @check_refusal(proposal) }
+  for proposal in @redo_proposals.last_items(6) { @check_redo_refusal(proposal) }
+}
+
+pub fn Session.new() -> Session { Session {} }
+
+fn recent<T: Copy>(items: [T], pick: u8) -> T? {
+  if items.is_empty() { none } else { items[items.size - 1 - Int(pick) % items.size] }
+}
+
+pub fn Session.all_changes(self) -> List<Int> { List.filled_by(@change_count, at => at + 1) }
+
+fn Session.new_change(edit self) -> Int {
+  @change_count += 1
+  @change_count
+}
+
+fn Session.continue_step(edit self, label: Str, document: Int) {
+  change = @new_change()
+  action = @history.continue_step(label, document, backup(change))
+  if @model.join(label, document, change) is some(joined) {
+    expect action == joined
+    @files.make(document, change)
+  } else {
+    @note_action(action, label, [(document, change)])
+  }
+}
+
+fn Session.note_action(edit self, action: ActionId, label: Str, take changes: List<(Int, Int)>) {
+  expect Int(action) == @actions.size + 1
+  @actions.push(action)
+  for (document, change) in changes {
+    @model.drop(document, step => not step.is_done())
+    @files.make(document, change)
+  }
+
+  if not changes.is_empty() { @model.steps.push(ModelStep { action, label, changes }) }
+}
+
+fn Session.propose(self, document: Int) -> Proposal? {
+  steps = @model.plan(document)
+  found = @history.plan_undo(document)
+  expect (found is none) == steps.is_empty()
+  plan = try found
+  expect summaries(plan.steps) == steps.reversed().map(step => step.summary())
+  Proposal { plan, steps }
+}
+
+fn Session.propose_redo(self, document: Int) -> RedoProposal? {
+  steps = @model.plan_redo(document)
+  found = @history.plan_redo(document)
+  expect (found is none) == steps.is_empty()
+  plan = try found
+  expect summaries(plan.steps) == steps.map(step => step.summary())
+  RedoProposal { plan, steps }
+}
+
+fn with_documents_sorted(refusal: Refusal<Int>?) -> Refusal<Int>? {
+  if refusal is some(:closed(documents)) { :closed(documents.sorted()) } else { refusal }
+}
+
+fn Session.check_refusal(self, proposal: Proposal) -> ignorable Refusal<Int>? {
+  refusal = @history.refusal(proposal.plan)
+  now = @model.plan(proposal.plan.document)
+  expect with_documents_sorted(refusal) == @model.refusal(proposal.steps.reversed(), now)
+  refusal
+}
+
+fn Session.check_redo_refusal(self, proposal: RedoProposal) -> ignorable Refusal<Int>? {
+  refusal = @history.redo_refusal(proposal.plan)
+  now = @model.plan_redo(proposal.plan.document)
+  expect with_documents_sorted(refusal) == @model.refusal(proposal.steps, now)
+  refusal
+}
+
+fn Session.approve(edit self, proposal: Proposal) {
+  refusal = @check_refusal(proposal)
+  undone = @history.undo(proposal.plan, numbers_in) catch failure {
+    expect refusal == failure
+    return
+  }
+
+  var expected = Numbers()
+  for step in reverse proposal.steps {
+    for (document, change) in reverse step.changes {
+      expected.get_or_insert(document, []).push(change)
+    }
+  }
+
+  expect refusal is none and undone == expected
+  @files.revert(undone)
+  for edit step in reverse @model.steps {
+    if not has_step(proposal.steps, step) { continue }
+    step.undone_at = @model.undo_count
+    @model.undo_count += 1
+  }
+}
+
+fn Session.approve_redo(edit self, proposal: RedoProposal) {
+  refusal = @check_redo_refusal(proposal)
+  redone = @history.redo(proposal.plan, numbers_in) catch failure {
+    expect refusal == failure
+    return
+  }
+
+  var expected = Numbers()
+  for step in proposal.steps {
+    for (document, change) in step.changes { expected.get_or_insert(document, []).push(change) }
+  }
+
+  expect refusal is none and redone == expected
+  @files.apply(redone)
+  for edit step in @model.steps {
+    if has_step(proposal.steps, step) { step.undone_at = none }
+  }
+}
+
+fn summaries(steps: [Step<Int>]) -> List<Summary> {
+  steps.map(
+    step => (step.action, step.label, step.documents.sorted(), step.forgotten.sorted(), step.joined)
+  )
+}
+
+fn numbers_in(changes: Changes<Int, Backup>) -> Numbers {
+  Map.of_pairs(changes.map((document, passed) => (document, passed.map(change => change.number))))
+}
