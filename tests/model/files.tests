@@ -1,5 +1,4 @@
-// A copy of what an undo or a redo handed back.
-pub type Numbers = Map<Int, List<Int>>
+import ./model { Numbers }
 
 // The documents themselves, as the lists of changes that are applied to them. They know nothing of
 // steps or plans, and only notice if a change is handed back at a time when it would do damage.

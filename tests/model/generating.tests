@@ -21,8 +21,8 @@ test "it agrees with the model in long sessions that mostly record" {
     session.run(match rng.below(40) {
       0..=7 => :record(document)
       8..=19 => :record_shared([document, Doc(rng.below(document_count))])
-      20..=22 => :propose(document)
-      23..=25 => :approve(u8(rng.below(3)))
+      20..=22 => :propose_undo(document)
+      23..=25 => :approve_undo(u8(rng.below(3)))
       26..=29 => :undo(document)
       30..=33 => :split(u8(rng.below(10)))
       34 => :close(document)
@@ -40,8 +40,8 @@ test "it agrees with the model in long sessions of wide steps" {
     session.run(match rng.below(20) {
       0..=1 => :record(document)
       2..=7 => :record_shared(List.filled_by(rng.below(7), _ => Doc(rng.below(document_count))))
-      8..=9 => :propose(document)
-      10 => :approve(u8(rng.below(3)))
+      8..=9 => :propose_undo(document)
+      10 => :approve_undo(u8(rng.below(3)))
       11..=12 => :undo(document)
       13..=15 => :split(u8(rng.below(4)))
       16 => :close(document)
@@ -65,8 +65,8 @@ test "it agrees with the model in long sessions that mostly undo and redo" {
     session.run(match rng.below(50) {
       0 => :record(document)
       1 => :record_shared([document, Doc(rng.below(document_count))])
-      2..=4 => :propose(document)
-      5..=7 => :approve(u8(rng.below(3)))
+      2..=4 => :propose_undo(document)
+      5..=7 => :approve_undo(u8(rng.below(3)))
       8..=22 => :undo(document)
       23..=26 => :propose_redo(document)
       27..=30 => :approve_redo(u8(rng.below(3)))
@@ -90,8 +90,8 @@ test "it agrees with the model in long sessions that mostly continue" {
       1..=3 => :record_shared([document, Doc(rng.below(3))])
       4..=13 => :continue_latest(document)
       14..=16 => :continue_as(document, u8(rng.below(4)))
-      17..=18 => :propose(document)
-      19..=20 => :approve(u8(rng.below(3)))
+      17..=18 => :propose_undo(document)
+      19..=20 => :approve_undo(u8(rng.below(3)))
       21..=25 => :undo(document)
       26..=28 => :propose_redo(document)
       29 => :approve_redo(u8(rng.below(3)))

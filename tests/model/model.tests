@@ -2,6 +2,11 @@
 // all the steps, and finds a plan by applying the rule until it adds nothing.
 import crossundo { ActionId, Refusal }
 
+pub type Direction = undo | redo
+
+// A copy of what an undo or a redo handed back.
+pub type Numbers = Map<Int, List<Int>>
+
 // Each change is a number that's only used once. Each action has its own label, unless it was begun
 // by continuing.
 pub data ModelStep {
@@ -51,12 +56,17 @@ pub fn Model.join(edit self, label: Str, document: Int, change: Int) -> ActionId
   step.action
 }
 
-// Returns the steps to undo, oldest first.
-pub fn Model.plan(self, document: Int) -> List<ModelStep> {
+// Returns the steps that a request takes, in the order to take them.
+pub fn Model.plan(self, direction: Direction, document: Int) -> List<ModelStep> {
+  if direction is :undo { @plan_undo(document) } else { @plan_redo(document) }
+}
+
+// Returns the steps to undo, newest first.
+fn Model.plan_undo(self, document: Int) -> List<ModelStep> {
   requested = @find_latest(document) else return []
   var chosen: List<Int> = [requested]
   while @find_obstacle(chosen) is some(obstacle) { chosen.push(obstacle) }
-  chosen.sorted().map(at => @steps[at])
+  chosen.sorted().reversed().map(at => @steps[at])
 }
 
 // Finds a step that isn't chosen, and that came after a chosen one in a document that they share.
@@ -72,7 +82,7 @@ fn Model.find_obstacle(self, chosen: [Int]) -> Int? {
 }
 
 // Returns the steps to redo, oldest first.
-pub fn Model.plan_redo(self, document: Int) -> List<ModelStep> {
+fn Model.plan_redo(self, document: Int) -> List<ModelStep> {
   requested = @undone(document).first() else return []
   var chosen: List<ModelStep> = [requested]
   while @find_needed(chosen) is some(needed) { chosen.push(needed) }
@@ -93,6 +103,41 @@ fn Model.find_needed(self, chosen: [ModelStep]) -> ModelStep? {
   }
 
   none
+}
+
+// Takes the steps that were approved, in their plan's order, and those of the same request now.
+pub fn Model.refusal(self, steps: [ModelStep], now: [ModelStep]) -> Refusal<Int>? {
+  if now.size != steps.size or now.any(step => not has_step(steps, step)) { return :stale }
+  with_lost = steps.filter(step => step.lost.size > 0).map(step => step.action)
+  if with_lost.size > 0 { return :must_split(with_lost) }
+  closed = @closed.keys().filter(document => steps.any(step => step.touches(document)))
+  if closed.size > 0 { :closed(closed.sorted()) } else { none }
+}
+
+// Undoes or redoes a plan's steps, and returns each document's changes in the order to take them.
+pub fn Model.carry_out(edit self, direction: Direction, steps: [ModelStep]) -> Numbers {
+  var passed = Numbers()
+  for step in steps {
+    changes = if direction is :undo { step.changes.reversed() } else { step.changes }
+    for (document, change) in changes { passed.get_or_insert(document, []).push(change) }
+  }
+
+  for edit step in reverse @steps {
+    if not has_step(steps, step) { continue }
+    if direction is :undo {
+      step.undone_at = @undo_count
+      @undo_count += 1
+    } else {
+      step.undone_at = none
+    }
+  }
+
+  passed
+}
+
+// A step is the same step, whenever it was undone.
+fn has_step(steps: [ModelStep], step: ModelStep) -> Bool {
+  steps.any(other => other.summary() == step.summary())
 }
 
 // Returns whether the action had a shared step.
@@ -122,18 +167,4 @@ pub fn Model.drop(edit self, document: Int, is_dropped: fn(ModelStep) -> Bool) {
   }
 
   @steps.retain(step => not step.changes.is_empty())
-}
-
-// Takes the steps that were approved, in their plan's order, and those of the same request now.
-pub fn Model.refusal(self, steps: [ModelStep], now: [ModelStep]) -> Refusal<Int>? {
-  if now.size != steps.size or now.any(step => not has_step(steps, step)) { return :stale }
-  with_lost = steps.filter(step => step.lost.size > 0).map(step => step.action)
-  if with_lost.size > 0 { return :must_split(with_lost) }
-  closed = @closed.keys().filter(document => steps.any(step => step.touches(document)))
-  if closed.size > 0 { :closed(closed.sorted()) } else { none }
-}
-
-// A step is the same step, whenever it was undone.
-pub fn has_step(steps: [ModelStep], step: ModelStep) -> Bool {
-  steps.any(other => other.summary() == step.summary())
 }

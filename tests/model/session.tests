@@ -1,8 +1,8 @@
 // Makes each call on a real history and on the model, and checks that they agree.
 import crossundo { ActionId, Changes, History, Plan, RedoPlan, Refusal, Step }
 import ../helpers/backups { Backup, FakeStore, Store, backup }
-import ./files { Files, Numbers }
-import ./model { Model, ModelStep, Summary, has_step }
+import ./files { Files }
+import ./model { Direction, Model, ModelStep, Numbers, Summary }
 
 with Store = FakeStore.new()
 
@@ -11,9 +11,10 @@ pub const document_count = 5
 
 pub type Doc = Int where 0 <= it < document_count
 
-// A plan that's waiting for approval, and what the model planned at the time.
-data Proposal { plan: Plan<Int>, steps: List<ModelStep> }
-data RedoProposal { plan: RedoPlan<Int>, steps: List<ModelStep> }
+type AnyPlan = undo(Plan<Int>) | redo(RedoPlan<Int>)
+
+// A plan that's waiting for approval, its request, and what the model planned at the time.
+data Proposal { plan: AnyPlan, direction: Direction, document: Int, steps: List<ModelStep> }
 
 // A u8 picks one of the actions, steps or proposals so far.
 pub type Call =
@@ -21,8 +22,8 @@ pub type Call =
   | record_shared(List<Doc>)
   | continue_latest(Doc)  // With the label of the document's next step to undo.
   | continue_as(Doc, u8)  // With the label of any step.
-  | propose(Doc)
-  | approve(u8)
+  | propose_undo(Doc)
+  | approve_undo(u8)
   | undo(Doc)
   | propose_redo(Doc)
   | approve_redo(u8)
@@ -37,7 +38,6 @@ pub type Session {
   model: Model = Model {},
   actions: List<ActionId> = [],
   proposals: List<Proposal> = [],
-  redo_proposals: List<RedoProposal> = [],
   change_count: Int = 0,
   files: Files = Files {},
 }
@@ -61,28 +61,13 @@ pub fn Session.run(edit self, call: Call) {
     :continue_as(document, pick) => {
       @continue_step(recent(@model.steps, pick)?.label else label, document)
     }
-    :propose(document) => if @propose(document) is some(proposal) { @proposals.push(proposal) }
-    :approve(pick) => if recent(@proposals, pick) is some(proposal) { @approve(proposal) }
-    :undo(document) => if @propose(document) is some(proposal) { @approve(proposal) }
-    :propose_redo(document) => if @propose_redo(document) is some(proposal) {
-      @redo_proposals.push(proposal)
-    }
-    :approve_redo(pick) => if recent(@redo_proposals, pick) is some(proposal) {
-      @approve_redo(proposal)
-    }
-    :redo(document) => if @propose_redo(document) is some(proposal) { @approve_redo(proposal) }
-    :split(pick) => if recent(@actions, pick) is some(action) {
-      looks_shared = List
-        .filled_by(document_count, document => document)
-        .any(
-          document => (@history.steps(document) + @history.redo_steps(document)).any(
-            step => step.action == action and step.is_shared()
-          )
-        )
-      was_shared = @model.split(action)
-      expect looks_shared == was_shared
-      if was_shared { @history.split(action) } else { expect @history.split(action) fails _ }
-    }
+    :propose_undo(document) => @keep_proposal(:undo, document)
+    :propose_redo(document) => @keep_proposal(:redo, document)
+    :approve_undo(pick) => @approve(recent(@waiting(:undo), pick))
+    :approve_redo(pick) => @approve(recent(@waiting(:redo), pick))
+    :undo(document) => @approve(@propose(:undo, document))
+    :redo(document) => @approve(@propose(:redo, document))
+    :split(pick) => if recent(@actions, pick) is some(action) { @split(action) }
     :close(document) => {
       @history.close(document)
       @model.closed.add(document)
@@ -98,6 +83,11 @@ pub fn Session.run(edit self, call: Call) {
     }
   }
 
+  @compare()
+}
+
+// Checks all that can be read from the history against the model.
+fn Session.compare(self) {
   for document in 0..document_count {
     expected = @model.steps.filter(step => step.touches(document) and step.is_done()).reversed()
     steps = @history.steps(document)
@@ -106,7 +96,7 @@ pub fn Session.run(edit self, call: Call) {
     undone = @history.redo_steps(document)
     expect summaries(undone) == @model.undone(document).map(step => step.summary())
     expect @history.next_redo(document) == undone.first()
-    _ = @propose_redo(document)
+    _ = @propose(:redo, document)
     expect @history.is_closed(document) == @model.closed.has(document)
   }
 
@@ -115,8 +105,9 @@ pub fn Session.run(edit self, call: Call) {
   expect Store.all_freed() == @all_changes().filter(change => not kept.has(change))
 
   // Few plans are ever approved, so this is what finds one that went stale for no reason.
-  for proposal in @proposals.last_items(6) { @check_refusal(proposal) }
-  for proposal in @redo_proposals.last_items(6) { @check_redo_refusal(proposal) }
+  for direction in Direction.all {
+    for proposal in @waiting(direction).last_items(6) { @check_refusal(proposal) }
+  }
 }
 
 pub fn Session.new() -> Session { Session {} }
@@ -154,22 +145,40 @@ fn Session.note_action(edit self, action: ActionId, label: Str, take changes: Li
   if not changes.is_empty() { @model.steps.push(ModelStep { action, label, changes }) }
 }
 
-fn Session.propose(self, document: Int) -> Proposal? {
-  steps = @model.plan(document)
-  found = @history.plan_undo(document)
-  expect (found is none) == steps.is_empty()
-  plan = try found
-  expect summaries(plan.steps) == steps.reversed().map(step => step.summary())
-  Proposal { plan, steps }
+fn Session.split(edit self, action: ActionId) {
+  shown = List
+    .filled_by(document_count, document => document)
+    .flat_map(document => @history.steps(document) + @history.redo_steps(document))
+  was_shared = @model.split(action)
+  expect shown.any(step => step.action == action and step.is_shared()) == was_shared
+  if was_shared { @history.split(action) } else { expect @history.split(action) fails _ }
 }
 
-fn Session.propose_redo(self, document: Int) -> RedoProposal? {
-  steps = @model.plan_redo(document)
-  found = @history.plan_redo(document)
+// Returns none if there's nothing to undo or redo.
+fn Session.propose(self, direction: Direction, document: Int) -> Proposal? {
+  steps = @model.plan(direction, document)
+  found = match direction {
+    :undo => @history.plan_undo(document).map(plan => AnyPlan.undo(plan))
+    :redo => @history.plan_redo(document).map(plan => AnyPlan.redo(plan))
+  }
+
   expect (found is none) == steps.is_empty()
   plan = try found
-  expect summaries(plan.steps) == steps.map(step => step.summary())
-  RedoProposal { plan, steps }
+  shown = match plan {
+    :undo(undo) => undo.steps
+    :redo(redo) => redo.steps
+  }
+
+  expect summaries(shown) == steps.map(step => step.summary())
+  Proposal { plan, direction, document, steps }
+}
+
+fn Session.keep_proposal(edit self, direction: Direction, document: Int) {
+  if @propose(direction, document) is some(proposal) { @proposals.push(proposal) }
+}
+
+fn Session.waiting(self, direction: Direction) -> List<Proposal> {
+  @proposals.filter(proposal => proposal.direction == direction)
 }
 
 fn with_documents_sorted(refusal: Refusal<Int>?) -> Refusal<Int>? {
@@ -177,59 +186,30 @@ fn with_documents_sorted(refusal: Refusal<Int>?) -> Refusal<Int>? {
 }
 
 fn Session.check_refusal(self, proposal: Proposal) -> ignorable Refusal<Int>? {
-  refusal = @history.refusal(proposal.plan)
-  now = @model.plan(proposal.plan.document)
-  expect with_documents_sorted(refusal) == @model.refusal(proposal.steps.reversed(), now)
-  refusal
-}
+  refusal = match proposal.plan {
+    :undo(plan) => @history.refusal(plan)
+    :redo(plan) => @history.redo_refusal(plan)
+  }
 
-fn Session.check_redo_refusal(self, proposal: RedoProposal) -> ignorable Refusal<Int>? {
-  refusal = @history.redo_refusal(proposal.plan)
-  now = @model.plan_redo(proposal.plan.document)
+  now = @model.plan(proposal.direction, proposal.document)
   expect with_documents_sorted(refusal) == @model.refusal(proposal.steps, now)
   refusal
 }
 
-fn Session.approve(edit self, proposal: Proposal) {
+fn Session.approve(edit self, picked: Proposal?) {
+  proposal = picked else return
   refusal = @check_refusal(proposal)
-  undone = @history.undo(proposal.plan, numbers_in) catch failure {
+  passed = match proposal.plan {
+    :undo(plan) => @history.undo(plan, numbers_in)
+    :redo(plan) => @history.redo(plan, numbers_in)
+  } catch failure {
     expect refusal == failure
     return
   }
 
-  var expected = Numbers()
-  for step in reverse proposal.steps {
-    for (document, change) in reverse step.changes {
-      expected.get_or_insert(document, []).push(change)
-    }
-  }
-
-  expect refusal is none and undone == expected
-  @files.revert(undone)
-  for edit step in reverse @model.steps {
-    if not has_step(proposal.steps, step) { continue }
-    step.undone_at = @model.undo_count
-    @model.undo_count += 1
-  }
-}
-
-fn Session.approve_redo(edit self, proposal: RedoProposal) {
-  refusal = @check_redo_refusal(proposal)
-  redone = @history.redo(proposal.plan, numbers_in) catch failure {
-    expect refusal == failure
-    return
-  }
-
-  var expected = Numbers()
-  for step in proposal.steps {
-    for (document, change) in step.changes { expected.get_or_insert(document, []).push(change) }
-  }
-
-  expect refusal is none and redone == expected
-  @files.apply(redone)
-  for edit step in @model.steps {
-    if has_step(proposal.steps, step) { step.undone_at = none }
-  }
+  expected = @model.carry_out(proposal.direction, proposal.steps)
+  expect refusal is none and passed == expected
+  if proposal.direction is :undo { @files.revert(passed) } else { @files.apply(passed) }
 }
 
 fn summaries(steps: [Step<Int>]) -> List<Summary> {
