@@ -33,7 +33,16 @@ pub type Call =
   | reopen(Doc)
   | forget(Doc)
 
-pub type Session {
+// Makes the calls on a new history, and then drops it, which has to free all that's left.
+pub fn check_session(calls: [Call]) {
+  var session = Session {}
+  for call in calls { session.run(call) }
+  made = session.all_changes()
+  _ = take session
+  expect Store.all_freed() == made
+}
+
+type Session {
   history: History<Int, Backup> = History.new(),
   model: Model = Model {},
   actions: List<ActionId> = [],
@@ -42,7 +51,7 @@ pub type Session {
   files: Files = Files {},
 }
 
-pub fn Session.run(edit self, call: Call) {
+fn Session.run(edit self, call: Call) {
   label = "action {@actions.size}"
   match call {
     :record(document) => {
@@ -110,13 +119,11 @@ fn Session.compare(self) {
   }
 }
 
-pub fn Session.new() -> Session { Session {} }
-
 fn recent<T: Copy>(items: [T], pick: u8) -> T? {
   if items.is_empty() { none } else { items[items.size - 1 - Int(pick) % items.size] }
 }
 
-pub fn Session.all_changes(self) -> List<Int> { List.filled_by(@change_count, at => at + 1) }
+fn Session.all_changes(self) -> List<Int> { List.filled_by(@change_count, at => at + 1) }
 
 fn Session.new_change(edit self) -> Int {
   @change_count += 1
