@@ -204,28 +204,27 @@ fn stale_redo() -> Bool {
   history.redo(plan, redone => redone.size == 2 and redone[0][..] == [1] and redone[1][..] == [2])
 }
 
-fn in_seconds<E: Copy>(shape: concurrent fn() -> Bool fails E) -> Bool {
-  tasks.isolated(limits: tasks.Limits { cpu: :total(20s) }, shape)
-}
-
-fn report(name: Str, start: MonotonicTime, is_right: Bool) {
+// Runs a shape, and prints how long it took. The limit ends one that has become quadratic.
+fn run<E: Copy>(name: Str, shape: concurrent fn() -> Bool fails E) {
+  start = Clock.monotonic()
+  is_right = tasks.isolated(limits: tasks.Limits { cpu: :total(20s) }, shape)
   if not is_right { panic("wrong answer for {name}") }
   Console.print("{name}: {(Clock.monotonic() - start).ms()} ms")
 }
 
 fn main() {
-  report("old steps", Clock.monotonic(), old_steps())
-  report("many pairs", Clock.monotonic(), many_pairs())
-  report("long chain", Clock.monotonic(), long_chain())
-  report("wide step", Clock.monotonic(), wide_step())
-  report("many pieces", Clock.monotonic(), many_pieces())
-  report("closed and forgotten", Clock.monotonic(), wide_step_closed_and_forgotten())
-  report("long chain redone", Clock.monotonic(), long_chain_redone())
-  report("one by one", Clock.monotonic(), one_by_one())
-  report("many drops", Clock.monotonic(), many_drops())
-  report("wide step dropped", Clock.monotonic(), wide_step_dropped())
-  report("long run", Clock.monotonic(), long_run())
-  report("long run planned", Clock.monotonic(), long_run_planned())
-  report("stale undo", Clock.monotonic(), in_seconds(stale_undo))
-  report("stale redo", Clock.monotonic(), in_seconds(stale_redo))
+  run("old steps", old_steps)
+  run("many pairs", many_pairs)
+  run("long chain", long_chain)
+  run("wide step", wide_step)
+  run("many pieces", many_pieces)
+  run("closed and forgotten", wide_step_closed_and_forgotten)
+  run("long chain redone", long_chain_redone)
+  run("one by one", one_by_one)
+  run("many drops", many_drops)
+  run("wide step dropped", wide_step_dropped)
+  run("long run", long_run)
+  run("long run planned", long_run_planned)
+  run("stale undo", stale_undo)
+  run("stale redo", stale_redo)
 }
