@@ -15,12 +15,12 @@ None.
 9. A change never joins a shared step, a step with another label, or a step in another document.
 
 ## Other rules
-- An action that changed nothing records no step and drops none, and one whose changes are all in one document is local.
+- An action that changed nothing records no step and drops none, but it uses an id.
 - A step can be recorded or continued in a closed document, which stays closed. Recording there still drops what could be redone.
 - For continuing, it doesn't matter how a local step began, or what has happened in other documents since. So a piece of a split step can be continued, and that leaves the other pieces alone.
 - A document is open until it's closed, and closes aren't counted: one `reopen` undoes any number.
 - A forgotten document's name starts again, open and empty, and isn't tied to the steps that it used to share.
-- A step loses a document for good, and looks the same whichever way it lost it. Only a full split gets past that, even if just one document is left.
+- A step loses a document for good. Only a full split gets past that, even if just one document is left.
 - The pieces of a split step keep its action id, and can't be made one step again.
 - A step's documents are in no promised order, but it only changes when the step loses one.
 - A plan that went stale runs again once it's what its request would give, as after an undo and a redo.
