@@ -123,6 +123,8 @@ fn perform_around(
         identical(history.stack(document), before.stack(document))
           and history.cursor(document) == before.cursor(document)
       }
+    } by {
+      cases work
     }
 
     if work is not :split(_) { links_are_kept(before, history, steps) }
