@@ -85,7 +85,6 @@ fn History.advance_if_next(
   claim every other, _ in cut { (old cut).has(other) or @has_next(direction, other) }
 
   for done, document in step.documents {
-    invariant every other, _ in cut { (old cut).has(other) or @has_next(direction, other) }
     invariant if is_next { @goes_on(direction, old cut, cut, step.documents[..done]) }
 
     next = direction.next_entry(@cursor_after(cut, document))

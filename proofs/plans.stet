@@ -151,23 +151,6 @@ proof fn cut_is_touched<Doc: Key + Copy + Owned, Change: Owned>(
 }
 
 // A whole cut treats all the entries of one step alike.
-proof fn step_is_cut<Doc: Key + Copy + Owned, Change: Owned>(
-  history: History<Doc, Change>,
-  cut: Map<Doc, Size>,
-  step: Step<Doc>,
-  one: Doc,
-  one_at: Int,
-  other: Doc,
-  other_at: Int,
-) {
-  require history.is_whole(cut)
-  require 0 <= one_at < history.stack(one).size, 0 <= other_at < history.stack(other).size
-  require history.describes(step, one, history.stack(one)[one_at])
-  require history.describes(step, other, history.stack(other)[other_at])
-  claim history.moves(cut, one, one_at) == history.moves(cut, other, other_at)
-}
-
-// The same holds for each step of a list.
 proof fn steps_are_cut<Doc: Key + Copy + Owned, Change: Owned>(
   history: History<Doc, Change>,
   cut: Map<Doc, Size>,
@@ -187,8 +170,6 @@ proof fn steps_are_cut<Doc: Key + Copy + Owned, Change: Owned>(
         }
       }
     }
-  } by {
-    step_is_cut(history, cut, step, one, one_at, other, other_at)
   }
 }
 

@@ -87,7 +87,6 @@ proof fn step_is_next<Doc: Key + Copy + Owned, Change: Owned>(
   }
 
   step = steps[done]
-  prove history.is_forced_step(direction, requested, step)
   prove every document, stack in history.stacks {
     every at, entry in stack {
       if history.describes(step, document, entry) {
