@@ -118,13 +118,12 @@ fn perform_around(
   spec before = history
   perform(edit history, work)
   prove if is_unrelated(work, steps) { is_kept(before, history, steps) } by {
-    prove every step in steps {
-      every document in step.documents {
-        identical(history.stack(document), before.stack(document))
-          and history.cursor(document) == before.cursor(document)
+    if work is :record_shared(_, changes) {
+      prove every document: Int {
+        is_changed(changes, document)
+          or (identical(history.stack(document), before.stack(document))
+            and history.cursor(document) == before.cursor(document))
       }
-    } by {
-      cases work
     }
 
     if work is not :split(_) { links_are_kept(before, history, steps) }
